@@ -1,0 +1,16 @@
+# Notes
+
+## Open questions about the spec
+- **Does "least lateness" mean the worst task's lateness, or the total?** It's taken as the worst, which is what earliest deadline first is best for. No sorting rule is best for the total.
+- **Does finishing early count as negative lateness?** It's taken as none, so the cost is 0 when every deadline is met.
+
+## Rules that must always hold
+1. No other order of my tasks does better on the goal that I chose.
+2. Every task appears in the order exactly once, including the late ones.
+3. The finishing times and the cost are what I get by replaying the order, with nothing rounded.
+4. The tasks reported as late are exactly those that finish after their deadlines.
+5. The saving is what my original order costs less what the new one costs, and is never negative.
+6. A list is only refused if a total doesn't fit in an Int. I never get a number that has wrapped.
+
+## Other rules
+- Tasks that a rule ranks equally keep their original order.
