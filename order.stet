@@ -1,0 +1,71 @@
+// Orders, which are lists of indexes, and the times at which they finish each task.
+
+part of dofirst
+
+// True if `order` has each index of a list of this size exactly once.
+pub spec fn is_order(order: [Int], size: Int) -> Bool {
+  order.size == size
+    and (every index in order { 0 <= index < size })
+    and is_permutation(order, range_list(0, size))
+}
+
+// The items at these indexes, in turn.
+pub spec fn arranged<T: Exact>(items: [T], order: [Int]) -> [T] {
+  require every index in order { 0 <= index < items.size }
+
+  order.map(index => items[index])
+}
+
+// True if each task finishes once it and all those before it in the order have had their time.
+pub spec fn are_finish_times(times: [Time], durations: [Time], order: [Int]) -> Bool {
+  is_order(order, durations.size)
+    and times.size == durations.size
+    and every turn, index in order { times[index] == arranged(durations, order)[..=turn].sum() }
+}
+
+// Returns the order that sorts the items. Those that tie keep their original order.
+fn sorted_order<T: Plain>(items: [T], goes_before: pure fn(T, T) -> Bool) -> List<Int> {
+  claim is_order(result, items.size)
+  claim is_permutation(arranged(items, result), items)
+  claim if is_strict_weak_order(items, goes_before) { arranged(items, result).sorted(goes_before) }
+
+  var order = List.filled_by(items.size, index => index)
+  prove order == range_list(0, items.size)
+  order.sort_with((a, b) => goes_before(items[a], items[b]))
+  proof arranging_keeps_items(items, order)
+  order
+}
+
+fn arrange<T: Plain>(items: [T], order: [Int]) -> List<T> {
+  proved require every index in order { 0 <= index < items.size }
+  claim identical(result, arranged(items, order))
+
+  order.map(index => items[index])
+}
+
+fn total_fits(amounts: [Time]) -> Bool {
+  claim result == (amounts.sum() <= Int.max_value())
+
+  amounts.sum(amount => i128(amount)) <= Int.max_value()
+}
+
+// Returns the time at which each task finishes, by its index.
+fn finish_times_of(durations: [Time], order: [Int]) -> List<Time> {
+  proved require is_order(order, durations.size), durations.sum() <= Int.max_value()
+  claim are_finish_times(result, durations, order)
+
+  spec queue = arranged(durations, order)
+  proof arranging_keeps_items(durations, order)
+  proof order_has_no_repeats(order, durations.size)
+
+  var times = List<Time>.filled(durations.size, 0), now: Time = 0
+  for turn, index in order {
+    invariant times.size == durations.size and now == queue[..turn].sum()
+    invariant every done in 0..turn { times[order[done]] == queue[..=done].sum() }
+
+    now += durations[index]
+    times[index] = now
+  }
+
+  times
+}
