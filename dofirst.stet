@@ -5,20 +5,38 @@
 
 pub module
 
-part order, proofs/order
+part order, goals/waiting
+part proofs/order
 
 must only panic explicitly
 
 // A length of time, in any one unit that the caller chooses.
 pub type Time = Int where it >= 0
 
+// The best order for a goal, and what it costs. Each goal's function says what its cost measures.
+pub data Plan<Cost: Owned> {
+  // The index of every task, in the order to do them.
+  order: List<Int>,
+  // When each task finishes, by its index. So `finish_times[order[0]]` is the earliest.
+  finish_times: List<Time>,
+  // The indexes of the tasks that finish after their deadlines, in the order that they're done.
+  // It's empty for a goal that has no deadlines.
+  late: List<Int>,
+  cost: Cost,
+  // What the tasks cost in the order that they were given.
+  original_cost: Cost,
+  // `original_cost` less `cost`, which is never negative.
+  saving: Cost,
+}
+
 // Says which of a list's totals doesn't fit in an Int.
-pub type TooLarge = total_duration
+pub type TooLarge = total_duration | total_importance
 
 TooLarge is Shown {
   fn text(self) -> Text {
     match self {
       :total_duration => "the durations add up to more than {Int.max_value()}"
+      :total_importance => "the importances add up to more than {Int.max_value()}"
     }
   }
 }

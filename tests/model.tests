@@ -1,0 +1,32 @@
+// What the goals' tests share. It's written from SPEC.md, and calls nothing in the package.
+
+// With so few values, generated lists are full of ties and zeros.
+pub type Small = Int where 0 <= it <= 6
+
+// A search tries every order, so it's given at most this many tasks.
+pub const max_searched = 6
+
+// Returns every order of the indexes below `size`, starting with the original one.
+pub fn all_orders(size: Int) -> List<List<Int>> {
+  if size == 0 { return [[]] }
+  var orders = List<List<Int>>()
+  for shorter in all_orders(size - 1) {
+    for at in reverse 0..size {
+      var order = copy shorter
+      order.insert(at, size - 1)
+      orders.push(order)
+    }
+  }
+
+  orders
+}
+
+expect all_orders(3) == [[0, 1, 2], [0, 2, 1], [2, 0, 1], [1, 0, 2], [1, 2, 0], [2, 1, 0]]
+
+// Returns when each task finishes, by its index.
+pub fn finish_times(durations: [Int], order: [Int]) -> List<Int> {
+  List.filled_by(durations.size, index => {
+    turn = order.find(index) else panic("task {index} is missing")
+    order[..=turn].sum(done => durations[done])
+  })
+}

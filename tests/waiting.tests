@@ -1,0 +1,59 @@
+import dofirst { WeightedTask, least_waiting }
+import ./model { Small }
+
+fn task(duration: dofirst.Time, importance: dofirst.Importance) -> WeightedTask {
+  WeightedTask { duration, importance }
+}
+
+test "with equal importance, the shortest task goes first" {
+  plan = least_waiting([30, 5, 10].map(duration => WeightedTask { duration }))
+  expect plan.order == [1, 2, 0] and plan.finish_times == [45, 5, 15]
+  expect plan.cost == 65 and plan.original_cost == 110 and plan.saving == 45
+}
+
+test "a long task goes first if it's important enough" {
+  expect least_waiting([task(1, 1), task(10, 11)]).order == [1, 0]
+}
+
+test "equal ratios keep their original order" {
+  expect least_waiting([task(6, 2), task(3, 1), task(9, 3)]).order == [0, 1, 2]
+}
+
+test "a task that takes no time goes first, and one with no importance goes last" {
+  expect least_waiting([task(1, 0), task(9, 1), task(0, 0), task(2, 1)]).order == [2, 3, 1, 0]
+}
+
+test "an empty list costs nothing" {
+  plan = least_waiting([])
+  expect plan.order == [] and plan.finish_times == [] and plan.cost == 0 and plan.saving == 0
+}
+
+test "ratios that a float can't tell apart are still ordered" {
+  n = 1 << 60
+  plan = least_waiting([task(n, n - 1), task(n + 1, n)])
+  expect plan.order == [1, 0] and plan.saving == 1
+}
+
+test "the largest totals are exact, and larger ones are refused" {
+  most = Int.max_value()
+  expect least_waiting([task(most, most)]).cost == i128(most) * most
+  expect least_waiting([task(most, 1), task(1, 1)]) fails :total_duration
+  expect least_waiting([task(1, most), task(1, 1)]) fails :total_importance
+}
+
+fn cost_of(tasks: [WeightedTask], order: [Int]) -> Int {
+  times = model.finish_times(tasks.map(each => Int(each.duration)), order)
+  order.sum(index => tasks[index].importance * times[index])
+}
+
+test "agrees with a search of every order" (pairs: List<(Small, Small)>) {
+  tasks = pairs.first_items(model.max_searched).map(pair => task(pair.0, pair.1))
+  orders = model.all_orders(tasks.size)
+  plan = least_waiting(tasks)
+
+  expect orders.has(plan.order) and plan.late == []
+  expect plan.finish_times == model.finish_times(tasks.map(each => Int(each.duration)), plan.order)
+  expect plan.cost == cost_of(tasks, plan.order)
+  expect orders.all(order => plan.cost <= cost_of(tasks, order))
+  expect plan.saving == cost_of(tasks, orders[0]) - plan.cost
+}
