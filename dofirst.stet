@@ -6,7 +6,7 @@
 pub module
 
 part order, goals/waiting
-part proofs/order
+part proofs/order, proofs/exchange, proofs/waiting
 
 must only panic explicitly
 

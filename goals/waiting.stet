@@ -32,11 +32,20 @@ pub fn least_waiting(tasks: [WeightedTask]) -> Plan<i128> fails TooLarge {
       and result.saving == result.original_cost - result.cost
   }
 
+  // No other order does better.
+  claim if succeeds { result.saving >= 0 }
+  claim every other: List<WeightedTask> {
+    if succeeds and is_permutation(other, tasks) { result.cost <= waiting(other) }
+  }
+
   durations = tasks.map(task => task.duration)
   if not total_fits(durations) { fail :total_duration }
   if not total_fits(tasks.map(task => task.importance)) { fail :total_importance }
 
   order = sorted_order(tasks, is_quicker_per_importance)
+  proof smiths_rule_is_an_ordering(tasks)
+  proof smiths_rule_is_best(arranged(tasks, order), tasks)
+
   cost = replay_waiting(arrange(tasks, order))
   original_cost = replay_waiting(tasks)
   finish_times = finish_times_of(durations, order)
