@@ -5,8 +5,8 @@
 
 pub module
 
-part order, goals/waiting
-part proofs/order, proofs/exchange, proofs/waiting
+part order, deadlines, goals/waiting, goals/lateness
+part proofs/order, proofs/exchange, proofs/waiting, proofs/lateness
 
 must only panic explicitly
 

@@ -30,3 +30,6 @@ pub fn finish_times(durations: [Int], order: [Int]) -> List<Int> {
     order[..=turn].sum(done => durations[done])
   })
 }
+
+// Some of these have passed already, and some can't be missed.
+pub type Deadline = Int where -2 <= it <= 24

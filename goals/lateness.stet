@@ -1,0 +1,63 @@
+// Least lateness, by Jackson's rule: the earliest deadline goes first.
+
+part of dofirst
+
+// The most by which any task overruns its deadline in this order, or 0 if none does.
+pub spec fn worst_lateness(queue: [DueTask]) -> Int {
+  claim result >= 0
+
+  last = queue.last() else return 0
+  max(worst_lateness(queue[..queue.size - 1]), queue.sum(task => task.duration) - last.deadline)
+}
+
+// Finds the order whose latest task is least late. The cost is the most by which any one task
+// overruns its deadline, or 0 if none does. This may leave many tasks a little late.
+pub fn least_lateness(tasks: [DueTask]) -> Plan<i128> fails TooLarge {
+  claim fails == (tasks.sum(task => task.duration) > Int.max_value())
+
+  // Every task appears once, and the times and costs are those of a replay.
+  claim if succeeds {
+    is_order(result.order, tasks.size)
+      and are_finish_times(result.finish_times, tasks.map(task => task.duration), result.order)
+      and lists_late_tasks(result, tasks)
+      and result.cost == worst_lateness(arranged(tasks, result.order))
+      and result.original_cost == worst_lateness(tasks)
+      and result.saving == result.original_cost - result.cost
+  }
+
+  // No other order does better.
+  claim if succeeds { result.saving >= 0 }
+  claim every other: List<DueTask> {
+    if succeeds and is_permutation(other, tasks) { result.cost <= worst_lateness(other) }
+  }
+
+  durations = tasks.map(task => task.duration)
+  if not total_fits(durations) { fail :total_duration }
+
+  order = sorted_order(tasks, is_due_sooner)
+  proof jacksons_rule_is_best(arranged(tasks, order), tasks)
+
+  cost = replay_lateness(arrange(tasks, order))
+  original_cost = replay_lateness(tasks)
+  finish_times = finish_times_of(durations, order)
+  late = late_tasks(tasks, order, finish_times)
+  Plan { order, finish_times, late, cost, original_cost, saving: original_cost - cost }
+}
+
+fn is_due_sooner(a: DueTask, b: DueTask) -> Bool { a.deadline < b.deadline }
+
+fn replay_lateness(queue: [DueTask]) -> i128 {
+  proved require queue.sum(task => task.duration) <= Int.max_value()
+  claim result == worst_lateness(queue)
+
+  var now: Time = 0, worst: i128 = 0
+  for turn, task in queue {
+    invariant now == queue[..turn].sum(done => done.duration)
+    invariant worst == worst_lateness(queue[..turn])
+
+    now += task.duration
+    worst = max(worst, i128(now) - task.deadline)
+  }
+
+  worst
+}
