@@ -14,3 +14,5 @@
 
 ## Other rules
 - Tasks that a rule ranks equally keep their original order.
+- Of equally long tasks, the one that was listed last is set aside first.
+- The tasks that are set aside are done in the order of their deadlines.

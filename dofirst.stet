@@ -5,7 +5,7 @@
 
 pub module
 
-part order, deadlines, goals/waiting, goals/lateness
+part order, deadlines, goals/waiting, goals/lateness, goals/missed
 part proofs/order, proofs/exchange, proofs/waiting, proofs/lateness
 
 must only panic explicitly

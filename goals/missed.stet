@@ -1,0 +1,94 @@
+// Fewest missed deadlines, by the Moore-Hodgson rule: take the tasks by deadline, and whenever one
+// would be late, set aside the longest so far.
+
+part of dofirst
+
+// A task that's still in line, and may yet be set aside.
+data Candidate { duration: Time, index: Int }
+
+// How many tasks finish after their deadlines in this order.
+pub spec fn missed_deadlines(queue: [DueTask]) -> Int {
+  claim 0 <= result <= queue.size
+
+  last = queue.last() else return 0
+  is_late = queue.sum(task => task.duration) > last.deadline
+  missed_deadlines(queue[..queue.size - 1]) + Int(is_late)
+}
+
+// Finds the order that misses the fewest deadlines, and the cost is how many it misses. Those tasks
+// are set aside: they're listed in `late`, and done after all the others.
+pub fn fewest_missed_deadlines(tasks: [DueTask]) -> Plan<i128> fails TooLarge {
+  claim fails == (tasks.sum(task => task.duration) > Int.max_value())
+
+  // Every task appears once, and the times and costs are those of a replay.
+  claim if succeeds {
+    is_order(result.order, tasks.size)
+      and are_finish_times(result.finish_times, tasks.map(task => task.duration), result.order)
+      and lists_late_tasks(result, tasks)
+      and result.cost == missed_deadlines(arranged(tasks, result.order))
+      and result.original_cost == missed_deadlines(tasks)
+      and result.saving == result.original_cost - result.cost
+  }
+
+  durations = tasks.map(task => task.duration)
+  if not total_fits(durations) { fail :total_duration }
+
+  by_deadline = sorted_order(tasks, is_due_sooner)
+  is_set_aside = choose_set_aside(tasks, by_deadline)
+  kept = by_deadline.filter(index => not is_set_aside[index])
+  set_aside = by_deadline.filter(index => is_set_aside[index])
+  order = kept + set_aside
+  proof permutation_partition(
+    by_deadline,
+    index => not is_set_aside[index],
+    index => is_set_aside[index],
+  )
+  proof arranging_keeps_items(tasks, order)
+
+  cost = replay_missed(arrange(tasks, order))
+  original_cost = replay_missed(tasks)
+  finish_times = finish_times_of(durations, order)
+  late = late_tasks(tasks, order, finish_times)
+  Plan { order, finish_times, late, cost, original_cost, saving: original_cost - cost }
+}
+
+// Of two tasks that are equally long, the one that was listed first keeps its place.
+fn is_set_aside_sooner(a: Candidate, b: Candidate) -> Bool {
+  (a.duration, a.index) > (b.duration, b.index)
+}
+
+// Returns whether each task is set aside, by its index.
+fn choose_set_aside(tasks: [DueTask], by_deadline: [Int]) -> List<Bool> {
+  proved require is_order(by_deadline, tasks.size)
+  claim result.size == tasks.size
+
+  var is_set_aside = List.filled(tasks.size, false), candidates = Heap<Candidate>(), now = 0
+  for index in by_deadline {
+    task = tasks[index]
+    candidates.push(Candidate { duration: task.duration, index }, is_set_aside_sooner)
+    now += task.duration
+    if now > task.deadline {
+      longest = candidates.pop(is_set_aside_sooner) else panic("a task was just pushed")
+      is_set_aside[longest.index] = true
+      now -= longest.duration
+    }
+  }
+
+  is_set_aside
+}
+
+fn replay_missed(queue: [DueTask]) -> i128 {
+  proved require queue.sum(task => task.duration) <= Int.max_value()
+  claim result == missed_deadlines(queue)
+
+  var now: Time = 0, missed = 0
+  for turn, task in queue {
+    invariant now == queue[..turn].sum(done => done.duration)
+    invariant missed == missed_deadlines(queue[..turn])
+
+    now += task.duration
+    if now > task.deadline { missed += 1 }
+  }
+
+  missed
+}
