@@ -6,7 +6,8 @@
 pub module
 
 part order, deadlines, goals/waiting, goals/lateness, goals/missed
-part proofs/order, proofs/exchange, proofs/waiting, proofs/lateness
+part proofs/order, proofs/exchange, proofs/waiting, proofs/lateness, proofs/selections
+part proofs/missed
 
 must only panic explicitly
 

@@ -30,19 +30,16 @@ pub fn fewest_missed_deadlines(tasks: [DueTask]) -> Plan<i128> fails TooLarge {
       and result.saving == result.original_cost - result.cost
   }
 
+  // No other order does better.
+  claim if succeeds { result.saving >= 0 }
+  claim every other: List<DueTask> {
+    if succeeds and is_permutation(other, tasks) { result.cost <= missed_deadlines(other) }
+  }
+
   durations = tasks.map(task => task.duration)
   if not total_fits(durations) { fail :total_duration }
 
-  by_deadline = sorted_order(tasks, is_due_sooner)
-  is_set_aside = choose_set_aside(tasks, by_deadline)
-  kept = by_deadline.filter(index => not is_set_aside[index])
-  set_aside = by_deadline.filter(index => is_set_aside[index])
-  order = kept + set_aside
-  proof permutation_partition(
-    by_deadline,
-    index => not is_set_aside[index],
-    index => is_set_aside[index],
-  )
+  order = triage(tasks)
   proof arranging_keeps_items(tasks, order)
 
   cost = replay_missed(arrange(tasks, order))
@@ -57,21 +54,70 @@ fn is_set_aside_sooner(a: Candidate, b: Candidate) -> Bool {
   (a.duration, a.index) > (b.duration, b.index)
 }
 
+// Returns the tasks that are kept and then those that are set aside, each by deadline.
+fn triage(tasks: [DueTask]) -> List<Int> {
+  proved require total_duration(tasks) <= Int.max_value()
+  claim is_order(result, tasks.size) and is_best_triage(tasks, result)
+
+  by_deadline = sorted_order(tasks, is_due_sooner)
+  is_set_aside = choose_set_aside(tasks, by_deadline)
+  kept = by_deadline.filter(index => not is_set_aside[index])
+  set_aside = by_deadline.filter(index => is_set_aside[index])
+
+  proof {
+    prove kept == unflagged(by_deadline, is_set_aside)
+    prove set_aside == flagged(by_deadline, is_set_aside)
+    flagged_last_is_order(by_deadline, is_set_aside)
+    kept_first_is_best(tasks, kept, set_aside, by_deadline)
+  }
+
+  kept + set_aside
+}
+
 // Returns whether each task is set aside, by its index.
 fn choose_set_aside(tasks: [DueTask], by_deadline: [Int]) -> List<Bool> {
   proved require is_order(by_deadline, tasks.size)
+  proved require arranged(tasks, by_deadline).sorted(is_due_sooner)
+  proved require total_duration(arranged(tasks, by_deadline)) <= Int.max_value()
   claim result.size == tasks.size
+  claim is_best_so_far(tasks, unflagged(by_deadline, result), by_deadline)
+
+  proof order_has_no_repeats(by_deadline, tasks.size)
+  proof nothing_is_unbeaten_at_first()
 
   var is_set_aside = List.filled(tasks.size, false), candidates = Heap<Candidate>(), now = 0
-  for index in by_deadline {
-    task = tasks[index]
-    candidates.push(Candidate { duration: task.duration, index }, is_set_aside_sooner)
-    now += task.duration
-    if now > task.deadline {
-      longest = candidates.pop(is_set_aside_sooner) else panic("a task was just pushed")
-      is_set_aside[longest.index] = true
-      now -= longest.duration
+  for turn, index in by_deadline {
+    invariant is_set_aside.size == tasks.size and is_heap(candidates.items(), is_set_aside_sooner)
+    invariant every later in turn..tasks.size { not is_set_aside[by_deadline[later]] }
+    invariant 0 <= now <= total_duration(arranged(tasks, by_deadline)[..turn])
+    invariant is_on_track(tasks, by_deadline[..turn], is_set_aside, candidates.items(), now)
+
+    spec seen = by_deadline[..turn]
+    spec kept = unflagged(seen, is_set_aside)
+    spec before = candidates.items()
+    prove by_deadline[..=turn] == seen + [index]
+    prove unflagged(seen + [index], is_set_aside) == kept + [index]
+    prove is_next(tasks, kept, seen, index)
+
+    next = Candidate { duration: tasks[index].duration, index }
+    candidates.push(next, is_set_aside_sooner)
+    spec pushed = candidates.items()
+    proof line_after_push(tasks, kept, before, pushed, next, now)
+    now += next.duration
+    if now <= tasks[index].deadline {
+      proof best_after_keeping(tasks, kept, seen, index)
+      continue
     }
+
+    longest = candidates.pop(is_set_aside_sooner) else panic("a task was just pushed")
+    proof {
+      line_after_pop(tasks, kept + [index], pushed, candidates.items(), longest, now)
+      best_after_setting_aside(tasks, kept, seen, index, place_of(longest.index, kept + [index]))
+      flagging_removes_one(seen + [index], is_set_aside, place_of(longest.index, kept + [index]))
+    }
+
+    is_set_aside[longest.index] = true
+    now -= longest.duration
   }
 
   is_set_aside
