@@ -30,6 +30,11 @@ pub fn fewest_missed_deadlines(tasks: [DueTask]) -> Plan<i128> fails TooLarge {
       and result.saving == result.original_cost - result.cost
   }
 
+  // The late tasks come last, and the cost counts them.
+  claim if succeeds {
+    result.late.size == result.cost and result.late == result.order[tasks.size - result.late.size..]
+  }
+
   // No other order does better.
   claim if succeeds { result.saving >= 0 }
   claim every other: List<DueTask> {
@@ -46,6 +51,7 @@ pub fn fewest_missed_deadlines(tasks: [DueTask]) -> Plan<i128> fails TooLarge {
   original_cost = replay_missed(tasks)
   finish_times = finish_times_of(durations, order)
   late = late_tasks(tasks, order, finish_times)
+  proof late_tasks_come_last(tasks, order, finish_times)
   Plan { order, finish_times, late, cost, original_cost, saving: original_cost - cost }
 }
 

@@ -203,3 +203,33 @@ proof fn kept_first_is_best(tasks: [DueTask], kept: [Int], set_aside: [Int], see
   missed_of_join(queue[..kept.size], queue[kept.size..])
   prove missed_deadlines(queue) == set_aside.size
 }
+
+// Counting by the finishing times agrees with the replay, over the first so many turns.
+proof fn late_tasks_are_counted(tasks: [DueTask], order: [Int], times: [Time], turns: Int) {
+  require are_finish_times(times, tasks.map(task => task.duration), order), 0 <= turns <= order.size
+  decreases turns
+  claim order[..turns].filter(index => times[index] > tasks[index].deadline).size
+    == missed_deadlines(arranged(tasks, order)[..turns])
+
+  if turns > 0 {
+    queue = arranged(tasks, order)[..turns]
+    late_tasks_are_counted(tasks, order, times, turns - 1)
+    prove arranged(tasks.map(task => task.duration), order)[..turns]
+      == queue.map(task => task.duration)
+    prove times[order[turns - 1]] == total_duration(queue)
+  }
+}
+
+proof fn late_tasks_come_last(tasks: [DueTask], order: [Int], times: [Time]) {
+  require are_finish_times(times, tasks.map(task => task.duration), order)
+  require is_best_triage(tasks, order)
+
+  spec on_time = order.size - missed_deadlines(arranged(tasks, order))
+  claim order.filter(index => times[index] > tasks[index].deadline) == order[on_time..]
+
+  late_tasks_are_counted(tasks, order, times, on_time)
+  late_tasks_are_counted(tasks, order, times, order.size)
+  prove order == order[..on_time] + order[on_time..]
+  prove order[on_time..].filter(index => times[index] > tasks[index].deadline).size
+    == order.size - on_time
+}
