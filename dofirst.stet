@@ -9,10 +9,15 @@ part order, deadlines, goals/waiting, goals/lateness, goals/missed
 part proofs/order, proofs/exchange, proofs/waiting, proofs/lateness, proofs/selections
 part proofs/missed
 
+import ./fraction
+
 must only panic explicitly
 
 // A length of time, in any one unit that the caller chooses.
 pub type Time = Int where it >= 0
+
+// An exact expected time. It prints as "7/2", and has `to_float()`.
+pub type Fraction = fraction.Fraction
 
 // The best order for a goal, and what it costs. Each goal's function says what its cost measures.
 pub data Plan<Cost: Owned> {
