@@ -16,3 +16,4 @@
 - Tasks that a rule ranks equally keep their original order.
 - Of equally long tasks, the one that was listed last is set aside first.
 - The tasks that are set aside are done in the order of their deadlines.
+- For least waiting and cheapest rejection, a task that takes no time goes first, even if it has no importance or never rejects.

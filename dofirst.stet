@@ -5,10 +5,11 @@
 
 pub module
 
-part order, deadlines, goals/waiting, goals/lateness, goals/missed
+part order, deadlines, goals/waiting, goals/lateness, goals/missed, goals/rejection
 part proofs/order, proofs/exchange, proofs/waiting, proofs/lateness, proofs/selections
-part proofs/missed
+part proofs/missed, proofs/rejection
 
+import big { Nat }
 import ./fraction
 
 must only panic explicitly

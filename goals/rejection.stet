@@ -1,0 +1,129 @@
+// Cheapest early rejection: the check with the least duration for its chance of rejecting goes
+// first.
+
+part of dofirst
+
+// An exact chance, such as 3 times out of 100.
+pub data Chance { times: Int, out_of: Int } where 0 <= times <= out_of and out_of > 0
+
+// Returns none unless this is a chance from 0 to 1. Use it for numbers that come from outside.
+pub fn Chance.of(times: Int, out_of: Int) -> Chance? {
+  if 0 <= times <= out_of and out_of > 0 { Chance { times, out_of } } else { none }
+}
+
+// When a check rejects, the work ends. Its chance mustn't depend on what the other checks found.
+pub data Check { duration: Time, rejects: Chance }
+
+// Think of each check as a die with `out_of` faces, of which `times` reject. This is the number of
+// ways in which all of the dice can fall.
+pub spec fn outcomes(chain: [Check]) -> Int {
+  claim result > 0
+
+  first = chain.first() else return 1
+  first.rejects.out_of * outcomes(chain[1..])
+}
+
+// The time spent, added up over all the outcomes, so that the expected time is
+// `time_spent(chain) / outcomes(chain)`. The first check always runs, and the rest if it passes.
+pub spec fn time_spent(chain: [Check]) -> Int {
+  first = chain.first() else return 0
+  passing_faces = first.rejects.out_of - first.rejects.times
+  first.duration * outcomes(chain) + passing_faces * time_spent(chain[1..])
+}
+
+// Finds the order with the least expected time until a check rejects or all have passed, which is
+// the cost. The finishing times are those of a run in which every check passes.
+pub fn cheapest_rejection(checks: [Check]) -> Plan<Fraction> fails TooLarge {
+  claim fails == (checks.sum(check => check.duration) > Int.max_value())
+
+  // Every check appears once, and the times and costs are those of a replay.
+  claim if succeeds {
+    is_order(result.order, checks.size)
+      and are_finish_times(result.finish_times, checks.map(check => check.duration), result.order)
+      and result.late.is_empty()
+  }
+
+  claim if succeeds {
+    chain = arranged(checks, result.order)
+    outcomes(chain) == outcomes(checks)
+      and result.cost.equals(time_spent(chain), outcomes(chain))
+      and result.original_cost.equals(time_spent(checks), outcomes(checks))
+      and result.saving.equals(time_spent(checks) - time_spent(chain), outcomes(checks))
+  }
+
+  durations = checks.map(check => check.duration)
+  if not total_fits(durations) { fail :total_duration }
+
+  order = sorted_order(checks, is_quicker_per_rejection)
+  best = replay_checks(arrange(checks, order))
+  original = replay_checks(checks)
+  saved =
+    original.time_spent.checked_sub(best.time_spent) else panic("no order beats the sorted one")
+  finish_times = finish_times_of(durations, order)
+  Plan {
+    order,
+    finish_times,
+    late: [],
+    cost: fraction.in_lowest_terms(best.time_spent, best.outcomes),
+    original_cost: fraction.in_lowest_terms(original.time_spent, original.outcomes),
+    saving: fraction.in_lowest_terms(saved, original.outcomes),
+  }
+}
+
+// The ratios are compared by cross-multiplying, which is exact. A check that takes no time goes
+// first even if it never rejects, since 0/0 would tie with every check and break the sort.
+fn is_quicker_per_rejection(a: Check, b: Check) -> Bool {
+  if a.duration == 0 { return b.duration > 0 }
+  wide_product(a.duration, a.rejects.out_of, b.rejects.times)
+    < wide_product(b.duration, b.rejects.out_of, a.rejects.times)
+}
+
+const digit_base: i128 = 1 << 63
+
+// A product of three Ints may not fit in an i128, so this returns a high and a low digit. A big
+// integer would make the sort allocate for each comparison.
+fn wide_product(a: Int, b: Int, c: Int) -> (i128, i128) {
+  require a >= 0, b >= 0, c >= 0
+  claim result.0 * digit_base + result.1 == a * b * c and 0 <= result.1 < digit_base
+
+  pair = i128(a) * b
+  low = (pair % digit_base) * c
+  ((pair / digit_base) * c + low / digit_base, low % digit_base)
+}
+
+// A chain's outcomes, how many of them pass every check, and the time spent over all of them.
+data Tally { outcomes: Nat, passes: Nat, time_spent: Nat }
+
+// The numbers grow with each check, so taking the checks one at a time would take quadratic time.
+// Halving the chain leaves only a few products of large numbers.
+fn replay_checks(chain: [Check]) -> Tally {
+  decreases chain.size
+  claim result.outcomes.value() == outcomes(chain) and result.passes.value() == passes(chain)
+  claim result.time_spent.value() == time_spent(chain)
+
+  match chain {
+    [] => Tally { outcomes: nat(1), passes: nat(1), time_spent: nat(0) }
+    [check] => Tally {
+      outcomes: nat(check.rejects.out_of),
+      passes: nat(check.rejects.out_of - check.rejects.times),
+      time_spent: nat(check.duration).mul(nat(check.rejects.out_of)),
+    }
+    else => {
+      middle = chain.size / 2
+      (front, back) = (replay_checks(chain[..middle]), replay_checks(chain[middle..]))
+      prove chain == chain[..middle] + chain[middle..]
+      proof tally_of_join(chain[..middle], chain[middle..])
+      Tally {
+        outcomes: front.outcomes.mul(back.outcomes),
+        passes: front.passes.mul(back.passes),
+        time_spent: front.time_spent.mul(back.outcomes).add(front.passes.mul(back.time_spent)),
+      }
+    }
+  }
+}
+
+fn nat(number: Int) -> Nat {
+  require number >= 0
+
+  Nat.from_u64(u64(number))
+}
