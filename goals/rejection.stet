@@ -51,10 +51,25 @@ pub fn cheapest_rejection(checks: [Check]) -> Plan<Fraction> fails TooLarge {
       and result.saving.equals(time_spent(checks) - time_spent(chain), outcomes(checks))
   }
 
+  // No other order does better.
+  claim every other: List<Check> {
+    if succeeds and is_permutation(other, checks) {
+      result.cost.is_at_most(time_spent(other), outcomes(other))
+    }
+  }
+
   durations = checks.map(check => check.duration)
   if not total_fits(durations) { fail :total_duration }
 
   order = sorted_order(checks, is_quicker_per_rejection)
+  proof rejection_rule_is_an_ordering(checks)
+  prove every a in checks {
+    every b in checks { is_quicker_per_rejection(a, b) == ranks_before(a, b) }
+  }
+
+  prove is_strict_weak_order(checks, is_quicker_per_rejection)
+  proof rejection_rule_is_best(arranged(checks, order), checks)
+
   best = replay_checks(arrange(checks, order))
   original = replay_checks(checks)
   saved =
@@ -73,6 +88,9 @@ pub fn cheapest_rejection(checks: [Check]) -> Plan<Fraction> fails TooLarge {
 // The ratios are compared by cross-multiplying, which is exact. A check that takes no time goes
 // first even if it never rejects, since 0/0 would tie with every check and break the sort.
 fn is_quicker_per_rejection(a: Check, b: Check) -> Bool {
+  claim never panics
+  claim result == ranks_before(a, b)
+
   if a.duration == 0 { return b.duration > 0 }
   wide_product(a.duration, a.rejects.out_of, b.rejects.times)
     < wide_product(b.duration, b.rejects.out_of, a.rejects.times)
@@ -87,6 +105,7 @@ fn wide_product(a: Int, b: Int, c: Int) -> (i128, i128) {
   claim result.0 * digit_base + result.1 == a * b * c and 0 <= result.1 < digit_base
 
   pair = i128(a) * b
+  prove pair / digit_base < digit_base
   low = (pair % digit_base) * c
   ((pair / digit_base) * c + low / digit_base, low % digit_base)
 }
