@@ -13,6 +13,9 @@ pub spec fn worst_lateness(queue: [DueTask]) -> Int {
 // Finds the order whose latest task is least late. The cost is the most by which any one task
 // overruns its deadline, or 0 if none does. This may leave many tasks a little late.
 pub fn least_lateness(tasks: [DueTask]) -> Plan<i128> fails TooLarge {
+  // Every list gets a plan, unless a total is too large.
+  claim never panics
+  claim terminates
   claim fails == (tasks.sum(task => task.duration) > Int.max_value())
 
   // Every task appears once, and the times and costs are those of a replay.

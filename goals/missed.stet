@@ -18,6 +18,9 @@ pub spec fn missed_deadlines(queue: [DueTask]) -> Int {
 // Finds the order that misses the fewest deadlines, and the cost is how many it misses. Those tasks
 // are set aside: they're listed in `late`, and done after all the others.
 pub fn fewest_missed_deadlines(tasks: [DueTask]) -> Plan<i128> fails TooLarge {
+  // Every list gets a plan, unless a total is too large.
+  claim never panics
+  claim terminates
   claim fails == (tasks.sum(task => task.duration) > Int.max_value())
 
   // Every task appears once, and the times and costs are those of a replay.

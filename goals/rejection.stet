@@ -34,6 +34,9 @@ pub spec fn time_spent(chain: [Check]) -> Int {
 // Finds the order with the least expected time until a check rejects or all have passed, which is
 // the cost. The finishing times are those of a run in which every check passes.
 pub fn cheapest_rejection(checks: [Check]) -> Plan<Fraction> fails TooLarge {
+  // Every list gets a plan, unless a total is too large.
+  claim never panics except [fraction.divide_exactly, "deep recursion"]
+  claim terminates
   claim fails == (checks.sum(check => check.duration) > Int.max_value())
 
   // Every check appears once, and the times and costs are those of a replay.

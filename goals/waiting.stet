@@ -18,6 +18,9 @@ pub spec fn waiting(queue: [WeightedTask]) -> Int {
 // Finds the order with the least waiting. The cost is the sum of each task's importance times its
 // finishing time.
 pub fn least_waiting(tasks: [WeightedTask]) -> Plan<i128> fails TooLarge {
+  // Every list gets a plan, unless a total is too large.
+  claim never panics
+  claim terminates
   claim fails
     == (tasks.sum(task => task.duration) > Int.max_value()
       or tasks.sum(task => task.importance) > Int.max_value())
