@@ -28,6 +28,13 @@ pub fn least_lateness(tasks: [DueTask]) -> Plan<i128> fails TooLarge {
       and result.saving == result.original_cost - result.cost
   }
 
+  // No task is later than the cost says.
+  claim if succeeds {
+    every index in result.order {
+      result.finish_times[index] - tasks[index].deadline <= result.cost
+    }
+  }
+
   // No other order does better.
   claim if succeeds { result.saving >= 0 }
   claim every other: List<DueTask> {
@@ -44,6 +51,7 @@ pub fn least_lateness(tasks: [DueTask]) -> Plan<i128> fails TooLarge {
   original_cost = replay_lateness(tasks)
   finish_times = finish_times_of(durations, order)
   late = late_tasks(tasks, order, finish_times)
+  proof worst_covers_finish_times(tasks, order, finish_times)
   Plan { order, finish_times, late, cost, original_cost, saving: original_cost - cost }
 }
 

@@ -41,3 +41,25 @@ proof fn jacksons_rule_is_best(best: [DueTask], tasks: [DueTask]) {
     sorted_is_best([], best, other, is_due_sooner, worst_lateness)
   }
 }
+
+proof fn worst_covers_turn(queue: [DueTask], turn: Int) {
+  require 0 <= turn < queue.size
+  decreases queue.size
+  claim queue[..=turn].sum(task => task.duration) - queue[turn].deadline <= worst_lateness(queue)
+
+  if turn < queue.size - 1 { worst_covers_turn(queue[..queue.size - 1], turn) }
+}
+
+proof fn worst_covers_finish_times(tasks: [DueTask], order: [Int], times: [Time]) {
+  spec durations = tasks.map(task => task.duration)
+
+  require are_finish_times(times, durations, order)
+
+  spec queue = arranged(tasks, order)
+  claim every turn, index in order {
+    times[index] - tasks[index].deadline <= worst_lateness(queue)
+  } by {
+    worst_covers_turn(queue, turn)
+    prove arranged(durations, order)[..=turn] == queue[..=turn].map(task => task.duration)
+  }
+}

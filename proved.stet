@@ -1,0 +1,81 @@
+// What must never happen to a caller. These claims are worded without the goals' cost functions, so
+// that a slip in one of those can't hide.
+
+import ./dofirst { Check, DueTask, WeightedTask }
+
+// True if this order finishes every task by its deadline.
+spec fn meets_every_deadline(queue: [DueTask]) -> Bool {
+  every turn, task in queue { queue[..=turn].sum(done => done.duration) <= task.deadline }
+}
+
+// No deadline is missed if some order would have met them all.
+pub proof fn no_needless_miss(tasks: [DueTask], other: [DueTask]) {
+  require is_permutation(other, tasks), meets_every_deadline(other)
+  claim if dofirst.fewest_missed_deadlines(tasks) returns plan { plan.late.is_empty() }
+  claim if dofirst.least_lateness(tasks) returns plan { plan.late.is_empty() }
+
+  meeting_deadlines_is_free(other)
+}
+
+proof fn meeting_deadlines_is_free(queue: [DueTask]) {
+  require meets_every_deadline(queue)
+  decreases queue.size
+  claim dofirst.missed_deadlines(queue) == 0 and dofirst.worst_lateness(queue) == 0
+
+  if queue.size > 0 { meeting_deadlines_is_free(queue[..queue.size - 1]) }
+}
+
+// The reported waiting is what a caller gets by adding up the reported finishing times.
+pub proof fn no_waiting_is_hidden(tasks: [WeightedTask]) {
+  claim if dofirst.least_waiting(tasks) returns plan {
+    plan.cost == plan.order.sum(index => tasks[index].importance * plan.finish_times[index])
+  }
+
+  if dofirst.least_waiting(tasks) returns plan {
+    waiting_adds_up(tasks, plan.order, plan.finish_times, tasks.size)
+  }
+}
+
+proof fn waiting_adds_up(tasks: [WeightedTask], order: [Int], times: [dofirst.Time], turns: Int) {
+  spec durations = tasks.map(task => task.duration)
+
+  require dofirst.are_finish_times(times, durations, order), 0 <= turns <= order.size
+  decreases turns
+
+  claim dofirst.waiting(dofirst.arranged(tasks, order)[..turns])
+    == order[..turns].sum(index => tasks[index].importance * times[index])
+
+  if turns > 0 {
+    queue = dofirst.arranged(tasks, order)[..turns]
+    waiting_adds_up(tasks, order, times, turns - 1)
+    prove dofirst.arranged(durations, order)[..turns] == queue.map(task => task.duration)
+    prove times[order[turns - 1]] == queue.sum(task => task.duration)
+  }
+}
+
+// Stopping early is never reported to take longer than running every check.
+pub proof fn rejecting_never_costs_more(checks: [Check]) {
+  claim if dofirst.cheapest_rejection(checks) returns plan {
+    plan.cost.is_at_most(checks.sum(check => check.duration), 1)
+  }
+
+  no_outcome_takes_longer(checks)
+  if dofirst.cheapest_rejection(checks) returns plan {
+    total = checks.sum(check => check.duration)
+    bound_carries_over(plan.cost, dofirst.time_spent(checks), dofirst.outcomes(checks), total)
+  }
+}
+
+proof fn bound_carries_over(fraction: dofirst.Fraction, top: Int, bottom: Int, bound: Int) {
+  require fraction.is_at_most(top, bottom), top <= bound * bottom
+  claim fraction.is_at_most(bound, 1)
+}
+
+proof fn no_outcome_takes_longer(chain: [Check]) {
+  decreases chain.size
+  claim 0
+    <= dofirst.time_spent(chain)
+    <= chain.sum(check => check.duration) * dofirst.outcomes(chain)
+
+  if chain.size > 0 { no_outcome_takes_longer(chain[1..]) }
+}
