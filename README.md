@@ -1,2 +1,71 @@
 # dofirst
-A Stet package that finds the best order for a list of tasks. SPEC.md says what it's to do.
+A Stet package that finds the best order for one worker, printer or chain of checks to get through a list. Tasks run one at a time with no gaps, and all are ready at time 0.
+
+Add it to your project with `stet add DIR local/dofirst`, where DIR is this folder.
+
+```stet
+import local/dofirst { DueTask }
+
+fn main() {
+  names = ["Slides", "Report", "Invoices"]
+  plan = dofirst.fewest_missed_deadlines([
+    DueTask { duration: 2, deadline: 7 },
+    DueTask { duration: 5, deadline: 5 },
+    DueTask { duration: 2, deadline: 6 },
+  ])
+
+  for index in plan.order { Console.print("{names[index]}: done at {plan.finish_times[index]}") }
+  for index in plan.late { Console.print("{names[index]} will be late") }
+  Console.print("Missed: {plan.cost}, down from {plan.original_cost}")
+}
+```
+```text
+Invoices: done at 2
+Slides: done at 4
+Report: done at 9
+Report will be late
+Missed: 1, down from 2
+```
+
+[demo/main.stet](demo/main.stet) uses all four goals, starting from a caller's own types.
+
+## The goals
+| Function | Takes a list of | Its cost | Its rule |
+|-|-|-|-|
+| `least_waiting` | `WeightedTask { duration: 5, importance: 2 }` | The sum of importance × finishing time | Least duration ÷ importance first |
+| `least_lateness` | `DueTask { duration: 5, deadline: 8 }` | The most that any one task is late by, or 0 | Earliest deadline first |
+| `fewest_missed_deadlines` | `DueTask` | The number of late tasks | Earliest deadline first, setting aside the longest so far whenever one would be late |
+| `cheapest_rejection` | `Check { duration: 5, rejects: Chance { times: 3, out_of: 100 } }` | The expected time until a check rejects or all have passed | Least duration ÷ chance first |
+
+- Durations and deadlines are whole numbers, in any one unit. A deadline is counted from the start, so it's negative if it has passed. Finishing exactly at it is on time.
+- Importance is 1 if you leave it out.
+- Checks have to be independent: one's chance can't depend on what another found.
+- The types rule out a negative duration or importance, and a chance outside 0 to 1, so building a task from one panics. For numbers from outside, use `Time.of(n)`, `Importance.of(n)` and `Chance.of(times, out_of)`, which return none.
+- A call fails with `TooLarge` if the durations, or the importances, add up to more than an Int holds.
+
+## The plan
+| Field | What it holds |
+|-|-|
+| `order` | Each task's index in your list, in the order to do them |
+| `finish_times` | When each task finishes, by its index. For a check, that's if all those before it pass |
+| `late` | The indexes of the tasks that miss their deadlines. `fewest_missed_deadlines` puts these last in `order` |
+| `cost`, `original_cost` | What the new order costs, and what yours did |
+| `saving` | The difference between them |
+
+A cost is an `i128`, except that an expected time is an exact `Fraction`. That prints as `1450/3`, and has `numerator`, `denominator` and `to_float()`.
+
+A million tasks take under half a second. Exact fractions grow with the chain, so 100,000 checks with chances in thousandths take about 3 seconds, and beyond that the time grows roughly with the square of their number.
+
+## What's proved
+For each of the four goals, and every list:
+- No other order of the same tasks has a lower cost, so the saving is never negative.
+- Every task is in the order exactly once, including the late ones.
+- The finishing times, both costs and the saving are exactly those of a replay.
+- `late` has just the tasks that finish after their deadlines, and is empty if any order would meet them all. `fewest_missed_deadlines` puts them last, and its cost is their number.
+- A call always ends, and fails only if a total is too large. The first three goals never panic.
+
+The claims are at the top of each goal's function in goals/, and in proved.stet. Their lemmas are in proofs/. They rely on the claims of Stet's own sort, heap and big integers.
+
+**Checked on every call:** `cheapest_rejection` reduces its fractions by a library's greatest common divisor, and would panic if that didn't divide exactly. The proof that it has no other panic assumes enough stack for a recursion that halves the list.
+
+**Only tested:** how ties are broken (NOTES.md), which total a `TooLarge` names, `Chance.of`, that fractions are in lowest terms, and how they print and convert to floats. The tests also compare each goal with a search of every order, on short lists.
