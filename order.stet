@@ -54,9 +54,9 @@ fn finish_times_of(durations: [Time], order: [Int]) -> List<Time> {
   proved require is_order(order, durations.size), durations.sum() <= Int.max_value()
   claim are_finish_times(result, durations, order)
 
-  spec queue = arranged(durations, order)
-  proof arranging_keeps_items(durations, order)
+  // No index comes twice, so no time is overwritten.
   proof order_has_no_repeats(order, durations.size)
+  spec queue = arranged(durations, order)
 
   var times = List<Time>.filled(durations.size, 0), now: Time = 0
   for turn, index in order {

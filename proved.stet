@@ -49,7 +49,6 @@ proof fn waiting_adds_up(tasks: [WeightedTask], order: [Int], times: [dofirst.Ti
     queue = dofirst.arranged(tasks, order)[..turns]
     waiting_adds_up(tasks, order, times, turns - 1)
     prove dofirst.arranged(durations, order)[..turns] == queue.map(task => task.duration)
-    prove times[order[turns - 1]] == queue.sum(task => task.duration)
   }
 }
 

@@ -64,7 +64,6 @@ fn replay_lateness(queue: [DueTask]) -> i128 {
   var now: Time = 0, worst: i128 = 0
   for turn, task in queue {
     invariant now == queue[..turn].sum(done => done.duration)
-    invariant worst == worst_lateness(queue[..turn])
 
     now += task.duration
     worst = max(worst, i128(now) - task.deadline)

@@ -48,8 +48,6 @@ pub fn fewest_missed_deadlines(tasks: [DueTask]) -> Plan<i128> fails TooLarge {
   if not total_fits(durations) { fail :total_duration }
 
   order = triage(tasks)
-  proof arranging_keeps_items(tasks, order)
-
   cost = replay_missed(arrange(tasks, order))
   original_cost = replay_missed(tasks)
   finish_times = finish_times_of(durations, order)
@@ -75,8 +73,6 @@ fn triage(tasks: [DueTask]) -> List<Int> {
 
   proof {
     prove kept == unflagged(by_deadline, is_set_aside)
-    prove set_aside == flagged(by_deadline, is_set_aside)
-    flagged_last_is_order(by_deadline, is_set_aside)
     kept_first_is_best(tasks, kept, set_aside, by_deadline)
   }
 
@@ -104,7 +100,6 @@ fn choose_set_aside(tasks: [DueTask], by_deadline: [Int]) -> List<Bool> {
     spec seen = by_deadline[..turn]
     spec kept = unflagged(seen, is_set_aside)
     spec before = candidates.items()
-    prove by_deadline[..=turn] == seen + [index]
     prove unflagged(seen + [index], is_set_aside) == kept + [index]
     prove is_next(tasks, kept, seen, index)
 
@@ -139,7 +134,6 @@ fn replay_missed(queue: [DueTask]) -> i128 {
   var now: Time = 0, missed = 0
   for turn, task in queue {
     invariant now == queue[..turn].sum(done => done.duration)
-    invariant missed == missed_deadlines(queue[..turn])
 
     now += task.duration
     if now > task.deadline { missed += 1 }

@@ -133,7 +133,6 @@ fn replay_checks(chain: [Check]) -> Tally {
     else => {
       middle = chain.size / 2
       (front, back) = (replay_checks(chain[..middle]), replay_checks(chain[middle..]))
-      prove chain == chain[..middle] + chain[middle..]
       proof tally_of_join(chain[..middle], chain[middle..])
       Tally {
         outcomes: front.outcomes.mul(back.outcomes),

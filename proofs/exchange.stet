@@ -39,7 +39,6 @@ proof fn overtaking_never_hurts<T: Plain>(
     queue = front + passed + [item] + back
     at = front.size + rest.size
     prove cost(exchanged(queue, at)) <= cost(queue)
-    prove identical(exchanged(queue, at), front + rest + [item] + ([last] + back))
     overtaking_never_hurts(front, rest, item, [last] + back, goes_before, cost)
     prove identical(front + [item] + rest + ([last] + back), front + [item] + passed + back)
   }

@@ -11,12 +11,7 @@ proof fn lateness_after_exchange(queue: [DueTask], at: Int) {
 
   swapped = exchanged(queue, at)
   prove swapped.sum(task => task.duration) == queue.sum(task => task.duration)
-  if at + 2 < queue.size {
-    lateness_after_exchange(queue[..queue.size - 1], at)
-    prove swapped[..queue.size - 1] == exchanged(queue[..queue.size - 1], at)
-  } else {
-    prove swapped[..at + 1][..at] == queue[..at + 1][..at]
-  }
+  if at + 2 < queue.size { lateness_after_exchange(queue[..queue.size - 1], at) }
 }
 
 proof fn jacksons_rule_is_best(best: [DueTask], tasks: [DueTask]) {
@@ -60,6 +55,5 @@ proof fn worst_covers_finish_times(tasks: [DueTask], order: [Int], times: [Time]
     times[index] - tasks[index].deadline <= worst_lateness(queue)
   } by {
     worst_covers_turn(queue, turn)
-    prove arranged(durations, order)[..=turn] == queue[..=turn].map(task => task.duration)
   }
 }

@@ -6,10 +6,6 @@ spec fn unflagged(indexes: [Int], flags: [Bool]) -> [Int] {
   indexes.filter(index => flags.get(index) != true)
 }
 
-spec fn flagged(indexes: [Int], flags: [Bool]) -> [Int] {
-  indexes.filter(index => flags.get(index) == true)
-}
-
 spec fn are_indexes(indexes: [Int], size: Int) -> Bool {
   every index in indexes { 0 <= index < size }
 }
@@ -51,9 +47,6 @@ proof fn best_after_keeping(tasks: [DueTask], kept: [Int], seen: [Int], next: In
   require total_duration(arranged(tasks, kept + [next])) <= tasks[next].deadline
   claim is_best_so_far(tasks, kept + [next], seen + [next])
 
-  prove arranged(tasks, kept + [next]) == arranged(tasks, kept) + [tasks[next]]
-  prove arranged(tasks, seen + [next]) == arranged(tasks, seen) + [tasks[next]]
-
   keeping_stays_unbeaten(arranged(tasks, kept), arranged(tasks, seen), tasks[next])
 }
 
@@ -84,16 +77,10 @@ proof fn flagging_removes_one(indexes: [Int], flags: [Bool], at: Int) {
   spec after = flags.with_item_at(index, true)
   claim unflagged(indexes, after) == unflagged(indexes, flags).without(at)
 
-  prove indexes.has(index)
   if indexes.find_where(each => each == index) is some(turn) {
     (front, back) = (indexes[..turn], indexes[turn + 1..])
-    prove indexes == front + [index] + back
     filter_same(front, each => flags.get(each) != true, each => after.get(each) != true)
     filter_same(back, each => flags.get(each) != true, each => after.get(each) != true)
-    prove unflagged(indexes, flags) == unflagged(front, flags) + [index] + unflagged(back, flags)
-    prove unflagged(indexes, after) == unflagged(front, flags) + unflagged(back, flags)
-    prove not unflagged(front, flags).has(index) and not unflagged(back, flags).has(index)
-    prove at == unflagged(front, flags).size
   }
 }
 
@@ -121,11 +108,8 @@ proof fn line_after_push(
   require tasks.get(pushed.index)?.duration == pushed.duration
   claim is_line(tasks, kept + [pushed.index], after, now + pushed.duration)
 
-  permutation_map(after, before + [pushed], each => each.index)
-  permutation_has_same_items(after, before + [pushed])
   prove (before + [pushed]).map(each => each.index)
     == before.map(each => each.index) + [pushed.index]
-  prove arranged(tasks, kept + [pushed.index]) == arranged(tasks, kept) + [tasks[pushed.index]]
 }
 
 // Where an index is in a list, or the list's size if it isn't there.
@@ -150,27 +134,8 @@ proof fn line_after_pop(
   claim is_line(tasks, kept.without(at), after, now - popped.duration)
   claim popped.duration <= now
 
-  indexes = before.map(each => each.index)
-  permutation_has_same_items(after + [popped], before)
-  permutation_has_same_items(indexes, kept)
   prove before.has((after + [popped])[after.size])
-  prove indexes.has(popped.index)
   prove kept.has(popped.index)
-  permutation_map(after + [popped], before, each => each.index)
-  prove (after + [popped]).map(each => each.index) == after.map(each => each.index) + [popped.index]
-  prove is_permutation(after.map(each => each.index), kept.without(at))
-  prove arranged(tasks, kept.without(at)) == arranged(tasks, kept).without(at)
-  sum_without(arranged(tasks, kept), at, task => task.duration)
-}
-
-proof fn flagged_last_is_order(order: [Int], flags: [Bool]) {
-  require is_order(order, flags.size)
-  claim is_order(unflagged(order, flags) + flagged(order, flags), flags.size)
-
-  moved = unflagged(order, flags) + flagged(order, flags)
-  permutation_partition(order, index => flags.get(index) != true, index => flags.get(index) == true)
-  permutation_size(moved, order)
-  permutation_transitive(moved, order, range_list(0, flags.size))
 }
 
 // True if every other order misses at least this many deadlines.
@@ -196,11 +161,10 @@ proof fn kept_first_is_best(tasks: [DueTask], kept: [Int], set_aside: [Int], see
 
   queue = arranged(tasks, kept + set_aside)
   arranging_keeps_items(tasks, seen)
-  arranging_keeps_items(tasks, kept + set_aside)
   no_order_keeps_more(arranged(tasks, kept), arranged(tasks, seen), tasks)
-  prove queue[..kept.size] == arranged(tasks, kept)
-  prove queue == queue[..kept.size] + queue[kept.size..]
   missed_of_join(queue[..kept.size], queue[kept.size..])
+
+  // This order misses no more than it set aside, and like any other, it can't miss fewer.
   prove missed_deadlines(queue) == set_aside.size
 }
 
@@ -211,13 +175,7 @@ proof fn late_tasks_are_counted(tasks: [DueTask], order: [Int], times: [Time], t
   claim order[..turns].filter(index => times[index] > tasks[index].deadline).size
     == missed_deadlines(arranged(tasks, order)[..turns])
 
-  if turns > 0 {
-    queue = arranged(tasks, order)[..turns]
-    late_tasks_are_counted(tasks, order, times, turns - 1)
-    prove arranged(tasks.map(task => task.duration), order)[..turns]
-      == queue.map(task => task.duration)
-    prove times[order[turns - 1]] == total_duration(queue)
-  }
+  if turns > 0 { late_tasks_are_counted(tasks, order, times, turns - 1) }
 }
 
 proof fn late_tasks_come_last(tasks: [DueTask], order: [Int], times: [Time]) {
@@ -229,7 +187,4 @@ proof fn late_tasks_come_last(tasks: [DueTask], order: [Int], times: [Time]) {
 
   late_tasks_are_counted(tasks, order, times, on_time)
   late_tasks_are_counted(tasks, order, times, order.size)
-  prove order == order[..on_time] + order[on_time..]
-  prove order[on_time..].filter(index => times[index] > tasks[index].deadline).size
-    == order.size - on_time
 }

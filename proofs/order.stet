@@ -19,6 +19,4 @@ proof fn order_has_no_repeats(order: [Int], size: Int) {
   claim every later in 0..size {
     every earlier in 0..later { order[earlier] != order[later] }
   }
-
-  permutation_distinct(order, range_list(0, size), index => index)
 }

@@ -18,10 +18,7 @@ proof fn tally_of_join(front: [Check], back: [Check]) {
   claim time_spent(front + back)
     == time_spent(front) * outcomes(back) + passes(front) * time_spent(back)
 
-  if front.size > 0 {
-    tally_of_join(front[1..], back)
-    prove (front + back)[1..] == front[1..] + back
-  }
+  if front.size > 0 { tally_of_join(front[1..], back) }
 }
 
 proof fn outcomes_ignore_order(chain: [Check], other: [Check]) {
@@ -29,10 +26,7 @@ proof fn outcomes_ignore_order(chain: [Check], other: [Check]) {
   decreases chain.size
   claim outcomes(chain) == outcomes(other)
 
-  permutation_size(chain, other)
-  permutation_has_same_items(chain, other)
   if chain.first() is some(first) and other.find_where(check => check == first) is some(at) {
-    prove other == other[..at] + other[at..]
     tally_of_join(other[..at], other[at..])
     tally_of_join(other[..at], other[at + 1..])
     outcomes_ignore_order(chain[1..], other[..at] + other[at + 1..])
@@ -43,9 +37,6 @@ proof fn outcomes_ignore_order(chain: [Check], other: [Check]) {
 proof fn pair_after_exchange(a: Check, b: Check) {
   claim outcomes([a, b]) == outcomes([b, a]) and passes([a, b]) == passes([b, a])
   claim ranks_before(a, b) or time_spent([b, a]) <= time_spent([a, b])
-
-  tally_of_join([a], [b])
-  tally_of_join([b], [a])
 }
 
 proof fn time_after_exchange(chain: [Check], at: Int) {

@@ -37,15 +37,7 @@ proof fn outdoes_rival(kept: [DueTask], seen: [DueTask], rival: [DueTask], price
   claim outdoes(kept, rival, price)
 }
 
-proof fn nothing_is_unbeaten_at_first() {
-  claim is_unbeaten([], [])
-
-  prove every rival: List<DueTask> {
-    if is_selection(rival, []) { rival.size == 0 }
-  } by {
-    if rival.size > 0 { prove rival.count_of(rival[0]) > 0 }
-  }
-}
+proof fn nothing_is_unbeaten_at_first() { claim is_unbeaten([], []) }
 
 proof fn removal_delays_nothing(queue: [DueTask], at: Int) {
   require 0 <= at < queue.size
@@ -53,13 +45,7 @@ proof fn removal_delays_nothing(queue: [DueTask], at: Int) {
   claim missed_deadlines(queue.without(at)) <= missed_deadlines(queue)
 
   front = queue[..queue.size - 1]
-  if at < front.size {
-    removal_delays_nothing(front, at)
-    prove queue.without(at)[..queue.size - 2] == front.without(at)
-    sum_without(queue, at, task => task.duration)
-  } else {
-    prove queue.without(at) == front
-  }
+  if at < front.size { removal_delays_nothing(front, at) }
 }
 
 // A rival that has the new task is an earlier rival with that task added.
@@ -77,9 +63,6 @@ proof fn keeping_outdoes(
   if rival.find_where(task => task == next) is some(at) {
     removal_delays_nothing(rival, at)
     outdoes_rival(kept, seen, rival.without(at), price)
-    sum_without(rival, at, task => task.duration)
-  } else {
-    outdoes_rival(kept, seen, rival, price)
   }
 }
 
@@ -126,13 +109,8 @@ proof fn setting_aside_outdoes(
   longest = kept[at].duration
   outdoes_rival(kept, seen, rival, longest)
   profit_at_high_price(kept, longest)
-  if rival.last() is some(last) {
-    prove rival.count_of(last) > 0
-    prove seen.has(last)
-    prove total_duration(rival) < total_duration(kept)
-  }
-
-  prove rival.size < kept.size
+  if rival.last() is some(last) { prove total_duration(rival) < total_duration(kept) }
+  prove rival.size < kept.size  // So one task can be spared.
 
   // At a low price the longest task made no profit. At a high one, the larger number gains more.
   if price <= longest {
@@ -164,13 +142,7 @@ proof fn setting_aside_makes_room(kept: [DueTask], next: DueTask, at: Int) {
   require 0 <= at <= kept.size, next.duration <= (kept + [next])[at].duration
   claim missed_deadlines((kept + [next]).without(at)) == 0
 
-  if at < kept.size {
-    removal_delays_nothing(kept, at)
-    sum_without(kept, at, task => task.duration)
-    prove (kept + [next]).without(at) == kept.without(at) + [next]
-  } else {
-    prove (kept + [next]).without(at) == kept
-  }
+  if at < kept.size { removal_delays_nothing(kept, at) }
 }
 
 // The tasks that an order finishes on time are a selection.

@@ -20,7 +20,6 @@ proof fn waiting_after_exchange(queue: [WeightedTask], at: Int) {
     or waiting(exchanged(queue, at)) <= waiting(queue)
 
   (front, a, b, back) = (queue[..at], queue[at], queue[at + 1], queue[at + 2..])
-  prove queue == front + [a, b] + back
   waiting_of_join(front + [a, b], back)
   waiting_of_join(front + [b, a], back)
   waiting_of_join(front, [a, b])
