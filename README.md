@@ -64,8 +64,10 @@ For each of the four goals, and every list:
 - `late` has just the tasks that finish after their deadlines, and is empty if any order would meet them all. `fewest_missed_deadlines` puts them last, and its cost is their number.
 - A call always ends, and fails only if a total is too large. The first three goals never panic.
 
+`Chance.of` accepts just the chances from 0 to 1 whose `out_of` is positive, keeps both numbers as they were given, and never panics.
+
 The claims are at the top of each goal's function in goals/, and in proved.stet. Their lemmas are in proofs/. They rely on the claims of Stet's own sort, heap and big integers.
 
 **Checked on every call:** `cheapest_rejection` reduces its fractions by a library's greatest common divisor, and would panic if that didn't divide exactly. The proof that it has no other panic assumes enough stack for a recursion that halves the list.
 
-**Only tested:** how ties are broken (NOTES.md), which total a `TooLarge` names, `Chance.of`, that fractions are in lowest terms, and how they print and convert to floats. The tests also compare each goal with a search of every order, on short lists.
+**Only tested:** how ties are broken (NOTES.md), which total a `TooLarge` names, that fractions are in lowest terms, and how they print and convert to floats. The tests also compare each goal with a search of every order, on short lists.

@@ -8,6 +8,11 @@ pub data Chance { times: Int, out_of: Int } where 0 <= times <= out_of and out_o
 
 // Returns none unless this is a chance from 0 to 1. Use it for numbers that come from outside.
 pub fn Chance.of(times: Int, out_of: Int) -> Chance? {
+  // Any two numbers are safe to pass, and a chance holds just the ones that it was given.
+  claim never panics
+  claim (result is none) == (out_of <= 0 or times < 0 or times > out_of)
+  claim if result is some(chance) { chance.times == times and chance.out_of == out_of }
+
   if 0 <= times <= out_of and out_of > 0 { Chance { times, out_of } } else { none }
 }
 

@@ -36,6 +36,26 @@ test "only a ratio from 0 to 1 is a chance" {
   expect Chance.of(each(-1, 5), 4) is none and Chance.of(0, 0) is none
 }
 
+test "a chance holds the numbers that it was given" {
+  most = Int.max_value()
+  (times, out_of) = each((0, 1), (1, 1), (3, 100), (2, 6), (1, most), (most, most))
+  expect Chance.of(times, out_of) == Chance { times, out_of }
+}
+
+test "a chance can't be out of nothing, or out of a negative number" {
+  expect Chance.of(each(Int.min_value(), -1, 0, 1), each(Int.min_value(), -2, 0)) is none
+}
+
+test "of two chances from outside, the likelier rejection goes first" {
+  checks = [1, 9].map(times => Check {
+    duration: 10,
+    rejects: Chance.of(times, 10) else panic("{times} in 10 is a chance"),
+  })
+
+  plan = cheapest_rejection(checks)
+  expect plan.order == [1, 0] and "{plan.cost} {plan.original_cost}" == "11 19"
+}
+
 test "ratios whose cross products don't fit in an i128 are still ordered" {
   (n, most) = (1 << 61, Int.max_value())
   expect cheapest_rejection([check(n, most - 2, most - 1), check(n, most - 1, most)]).order

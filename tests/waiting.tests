@@ -28,6 +28,12 @@ test "an empty list costs nothing" {
   expect plan.order == [] and plan.finish_times == [] and plan.cost == 0 and plan.saving == 0
 }
 
+test "a duration or an importance from outside is refused only if it's negative" {
+  (valid, negative) = (each(0, 1, Int.max_value()), each(-1, Int.min_value()))
+  expect dofirst.Time.of(valid) == valid and dofirst.Importance.of(valid) == valid
+  expect dofirst.Time.of(negative) is none and dofirst.Importance.of(negative) is none
+}
+
 test "ratios that a float can't tell apart are still ordered" {
   n = 1 << 60
   plan = least_waiting([task(n, n - 1), task(n + 1, n)])
