@@ -17,3 +17,4 @@
 - Of equally long tasks, the one that was listed last is set aside first.
 - The tasks that are set aside are done in the order of their deadlines.
 - For least waiting and cheapest rejection, a task that takes no time goes first, even if it has no importance or never rejects.
+- If the durations and the importances both add up to too much, the refusal names the durations.

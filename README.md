@@ -41,7 +41,7 @@ Missed: 1, down from 2
 - Importance is 1 if you leave it out.
 - Checks have to be independent: one's chance can't depend on what another found.
 - The types rule out a negative duration or importance, and a chance outside 0 to 1, so building a task from one panics. For numbers from outside, use `Time.of(n)`, `Importance.of(n)` and `Chance.of(times, out_of)`, which return none.
-- A call fails with `TooLarge` if the durations, or the importances, add up to more than an Int holds.
+- A call fails with `TooLarge` if the durations, or the importances, add up to more than an Int holds. It says which: `:total_duration` or `:total_importance`.
 
 ## The plan
 | Field | What it holds |
@@ -62,7 +62,8 @@ For each of the four goals, and every list:
 - Every task is in the order exactly once, including the late ones.
 - The finishing times, both costs and the saving are exactly those of a replay.
 - `late` has just the tasks that finish after their deadlines, and is empty if any order would meet them all. `fewest_missed_deadlines` puts them last, and its cost is their number.
-- A call always ends, and fails only if a total is too large. The first three goals never panic.
+- A call always ends, and fails just when a total is too large. The failure names that total, or the durations if both are.
+- The first three goals never panic.
 
 `Chance.of` accepts just the chances from 0 to 1 whose `out_of` is positive, keeps both numbers as they were given, and never panics.
 
@@ -70,4 +71,4 @@ The claims are at the top of each goal's function in goals/, and in proved.stet.
 
 **Checked on every call:** `cheapest_rejection` reduces its fractions by a library's greatest common divisor, and would panic if that didn't divide exactly. The proof that it has no other panic assumes enough stack for a recursion that halves the list.
 
-**Only tested:** how ties are broken (NOTES.md), which total a `TooLarge` names, that fractions are in lowest terms, and how they print and convert to floats. The tests also compare each goal with a search of every order, on short lists.
+**Only tested:** how ties are broken (NOTES.md), how a `TooLarge` prints, that fractions are in lowest terms, and how they print and convert to floats. The tests also compare each goal with a search of every order, on short lists.

@@ -36,7 +36,7 @@ pub data Plan<Cost: Owned> {
   saving: Cost,
 }
 
-// Says which of a list's totals doesn't fit in an Int.
+// Says which of a list's totals doesn't fit in an Int. If neither does, it's `total_duration`.
 pub type TooLarge = total_duration | total_importance
 
 TooLarge is Shown {

@@ -17,6 +17,7 @@ pub fn least_lateness(tasks: [DueTask]) -> Plan<i128> fails TooLarge {
   claim never panics
   claim terminates
   claim fails == (tasks.sum(task => task.duration) > Int.max_value())
+  claim succeeds or fails :total_duration
 
   // Every task appears once, and the times and costs are those of a replay.
   claim if succeeds {

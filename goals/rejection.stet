@@ -43,6 +43,7 @@ pub fn cheapest_rejection(checks: [Check]) -> Plan<Fraction> fails TooLarge {
   claim never panics except [fraction.divide_exactly, "deep recursion"]
   claim terminates
   claim fails == (checks.sum(check => check.duration) > Int.max_value())
+  claim succeeds or fails :total_duration
 
   // Every check appears once, and the times and costs are those of a replay.
   claim if succeeds {

@@ -25,6 +25,9 @@ pub fn least_waiting(tasks: [WeightedTask]) -> Plan<i128> fails TooLarge {
     == (tasks.sum(task => task.duration) > Int.max_value()
       or tasks.sum(task => task.importance) > Int.max_value())
 
+  // A refusal names the durations if they're too large, and otherwise the importances.
+  claim (fails :total_duration) == (tasks.sum(task => task.duration) > Int.max_value())
+
   // Every task appears once, and the times and costs are those of a replay.
   claim if succeeds {
     is_order(result.order, tasks.size)
