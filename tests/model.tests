@@ -33,3 +33,12 @@ pub fn finish_times(durations: [Int], order: [Int]) -> List<Int> {
 
 // Some of these have passed already, and some can't be missed.
 pub type Deadline = Int where -2 <= it <= 24
+
+// Returns the indexes from the lowest rank to the highest, and in their own order within a rank.
+// Only distinct numbers are sorted, so this doesn't rely on a stable sort.
+pub fn by_rank(ranks: [Int]) -> List<Int> {
+  indexes = List.filled_by(ranks.size, index => index)
+  Set.of(ranks).keys().sorted().flat_map(rank => indexes.filter(index => ranks[index] == rank))
+}
+
+expect by_rank([7, -1, 7, 3, -1]) == [1, 4, 3, 0, 2]
