@@ -23,11 +23,28 @@ pub spec fn are_finish_times(times: [Time], durations: [Time], order: [Int]) -> 
     and every turn, index in order { times[index] == arranged(durations, order)[..=turn].sum() }
 }
 
+// True if these indexes are sorted by the rule, and any that it ranks equally are in their original
+// order.
+pub spec fn follows_rule<T: Exact>(
+  indexes: [Int],
+  items: [T],
+  goes_before: fn(T, T) -> Bool,
+) -> Bool {
+  (every index in indexes { 0 <= index < items.size }) and every later in 0..indexes.size {
+    every earlier in 0..later {
+      (first, second) = (indexes[earlier], indexes[later])
+      not goes_before(items[second], items[first])
+        and (goes_before(items[first], items[second]) or first < second)
+    }
+  }
+}
+
 // Returns the order that sorts the items. Those that tie keep their original order.
 fn sorted_order<T: Plain>(items: [T], goes_before: pure fn(T, T) -> Bool) -> List<Int> {
   claim is_order(result, items.size)
   claim is_permutation(arranged(items, result), items)
   claim if is_strict_weak_order(items, goes_before) { arranged(items, result).sorted(goes_before) }
+  claim if is_strict_weak_order(items, goes_before) { follows_rule(result, items, goes_before) }
 
   var order = List.filled_by(items.size, index => index)
   prove order == range_list(0, items.size)

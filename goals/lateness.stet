@@ -29,6 +29,11 @@ pub fn least_lateness(tasks: [DueTask]) -> Plan<i128> fails TooLarge {
       and result.saving == result.original_cost - result.cost
   }
 
+  // The earliest deadline goes first, and equal ones keep their original order.
+  claim if succeeds {
+    follows_rule(result.order, tasks, (a, b) => a.deadline < b.deadline)
+  }
+
   // No task is later than the cost says.
   claim if succeeds {
     every index in result.order {

@@ -36,6 +36,13 @@ pub spec fn time_spent(chain: [Check]) -> Int {
   first.duration * outcomes(chain) + passing_faces * time_spent(chain[1..])
 }
 
+// True if `a` has less duration for its chance of rejecting than `b`, or if only `a` takes no time.
+pub spec fn ranks_before(a: Check, b: Check) -> Bool {
+  opaque
+  if a.duration == 0 { return b.duration > 0 }
+  a.duration * a.rejects.out_of * b.rejects.times < b.duration * b.rejects.out_of * a.rejects.times
+}
+
 // Finds the order with the least expected time until a check rejects or all have passed, which is
 // the cost. The finishing times are those of a run in which every check passes.
 pub fn cheapest_rejection(checks: [Check]) -> Plan<Fraction> fails TooLarge {
@@ -59,6 +66,9 @@ pub fn cheapest_rejection(checks: [Check]) -> Plan<Fraction> fails TooLarge {
       and result.original_cost.equals(time_spent(checks), outcomes(checks))
       and result.saving.equals(time_spent(checks) - time_spent(chain), outcomes(checks))
   }
+
+  // The checks go by their ranks, and ties keep their original order.
+  claim if succeeds { follows_rule(result.order, checks, ranks_before) }
 
   // No other order does better.
   claim every other: List<Check> {

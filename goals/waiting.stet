@@ -38,6 +38,13 @@ pub fn least_waiting(tasks: [WeightedTask]) -> Plan<i128> fails TooLarge {
       and result.saving == result.original_cost - result.cost
   }
 
+  // The tasks that take no time go first, and then the least ratio. Ties keep their original order.
+  claim if succeeds {
+    follows_rule(result.order, tasks, (a, b) => {
+      (a.duration == 0 and b.duration > 0) or a.duration * b.importance < b.duration * a.importance
+    })
+  }
+
   // No other order does better.
   claim if succeeds { result.saving >= 0 }
   claim every other: List<WeightedTask> {

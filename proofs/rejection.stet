@@ -117,10 +117,3 @@ proof fn rejection_rule_is_an_ordering(checks: [Check]) {
     ranks_are_consistent(a, b, c)
   }
 }
-
-// What `is_quicker_per_rejection` works out, in exact arithmetic.
-spec fn ranks_before(a: Check, b: Check) -> Bool {
-  opaque
-  if a.duration == 0 { return b.duration > 0 }
-  a.duration * a.rejects.out_of * b.rejects.times < b.duration * b.rejects.out_of * a.rejects.times
-}
