@@ -13,6 +13,11 @@ pub spec fn lists_late_tasks(plan: Plan<i128>, tasks: [DueTask]) -> Bool {
     and plan.late == plan.order.filter(index => plan.finish_times[index] > tasks[index].deadline)
 }
 
+// True if the earliest deadline goes first, and equal ones are in their original order.
+pub spec fn goes_by_deadline(indexes: [Int], tasks: [DueTask]) -> Bool {
+  follows_rule(indexes, tasks, (a, b) => a.deadline < b.deadline)
+}
+
 fn late_tasks(tasks: [DueTask], order: [Int], finish_times: [Time]) -> List<Int> {
   proved require is_order(order, tasks.size), finish_times.size == tasks.size
 

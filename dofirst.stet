@@ -7,7 +7,7 @@ pub module
 
 part order, deadlines, goals/waiting, goals/lateness, goals/missed, goals/rejection
 part proofs/order, proofs/exchange, proofs/waiting, proofs/lateness, proofs/selections
-part proofs/missed, proofs/rejection
+part proofs/missed, proofs/ties, proofs/rejection
 
 import big { Nat }
 import ./fraction

@@ -30,9 +30,7 @@ pub fn least_lateness(tasks: [DueTask]) -> Plan<i128> fails TooLarge {
   }
 
   // The earliest deadline goes first, and equal ones keep their original order.
-  claim if succeeds {
-    follows_rule(result.order, tasks, (a, b) => a.deadline < b.deadline)
-  }
+  claim if succeeds { goes_by_deadline(result.order, tasks) }
 
   // No task is later than the cost says.
   claim if succeeds {

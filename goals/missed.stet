@@ -39,6 +39,12 @@ pub fn fewest_missed_deadlines(tasks: [DueTask]) -> Plan<i128> fails TooLarge {
     result.late.size == result.cost and result.late == result.order[tasks.size - result.late.size..]
   }
 
+  // The tasks that are on time go by deadline, and so do the late ones. Ties keep their order.
+  claim if succeeds {
+    goes_by_deadline(result.order[..tasks.size - result.late.size], tasks)
+      and goes_by_deadline(result.late, tasks)
+  }
+
   // No other order does better.
   claim if succeeds { result.saving >= 0 }
   claim every other: List<DueTask> {
@@ -66,6 +72,7 @@ fn is_set_aside_sooner(a: Candidate, b: Candidate) -> Bool {
 fn triage(tasks: [DueTask]) -> List<Int> {
   proved require total_duration(tasks) <= Int.max_value()
   claim is_order(result, tasks.size) and is_best_triage(tasks, result)
+  claim each_part_goes_by_deadline(tasks, result)
 
   by_deadline = sorted_order(tasks, is_due_sooner)
   is_set_aside = choose_set_aside(tasks, by_deadline)
@@ -75,6 +82,8 @@ fn triage(tasks: [DueTask]) -> List<Int> {
   proof {
     prove kept == unflagged(by_deadline, is_set_aside)
     kept_first_is_best(tasks, kept, set_aside, by_deadline)
+    filtering_keeps_deadline_order(tasks, by_deadline, index => is_set_aside.get(index) != true)
+    filtering_keeps_deadline_order(tasks, by_deadline, index => is_set_aside.get(index) == true)
   }
 
   kept + set_aside

@@ -159,13 +159,13 @@ proof fn kept_first_is_best(tasks: [DueTask], kept: [Int], set_aside: [Int], see
   require is_best_so_far(tasks, kept, seen), tasks.size <= Size.max_items()
   claim is_best_triage(tasks, kept + set_aside)
 
+  // This order misses no more than it set aside, and like any other, it can't miss fewer.
+  claim missed_deadlines(arranged(tasks, kept + set_aside)) == set_aside.size
+
   queue = arranged(tasks, kept + set_aside)
   arranging_keeps_items(tasks, seen)
   no_order_keeps_more(arranged(tasks, kept), arranged(tasks, seen), tasks)
   missed_of_join(queue[..kept.size], queue[kept.size..])
-
-  // This order misses no more than it set aside, and like any other, it can't miss fewer.
-  prove missed_deadlines(queue) == set_aside.size
 }
 
 // Counting by the finishing times agrees with the replay, over the first so many turns.
