@@ -14,7 +14,7 @@
 
 ## Other rules
 - Tasks that a rule ranks equally keep their original order.
-- Of equally long tasks, the one that was listed last is set aside first.
+- When a task would be late, the longest of those taken so far is set aside. Of equally long ones, it's the one that was listed last, whichever is due first.
 - The tasks that are set aside are done in the order of their deadlines.
 - For least waiting and cheapest rejection, a task that takes no time goes first, even if it has no importance or never rejects.
 - If the durations and the importances both add up to too much, the refusal names the durations.

@@ -67,7 +67,7 @@ For each of the four goals, and every list:
 
 `least_waiting`, `least_lateness` and `cheapest_rejection` return exactly the order of their rule, with ties in their original order. For the two ratios, tasks that take no time come first.
 
-`fewest_missed_deadlines` does the on-time tasks by deadline, and then the late ones by deadline, with ties in their original order.
+`fewest_missed_deadlines` does the on-time tasks by deadline, and then the late ones by deadline, with ties in their original order. It never sets a task aside while keeping one that's due no later and is either longer, or as long and listed after it.
 
 `Chance.of` accepts just the chances from 0 to 1 whose `out_of` is positive, keeps both numbers as they were given, and never panics.
 
@@ -75,4 +75,4 @@ The claims are at the top of each goal's function in goals/, and in proved.stet.
 
 **Checked on every call:** `cheapest_rejection` reduces its fractions by a library's greatest common divisor, and would panic if that didn't divide exactly. The proof that it has no other panic assumes enough stack for a recursion that halves the list.
 
-**Only tested:** which tasks `fewest_missed_deadlines` sets aside when several choices miss as few, how a `TooLarge` prints, that fractions are in lowest terms, and how they print and convert to floats. The tests also compare each goal with a search of every order, on short lists.
+**Only tested:** the rest of how `fewest_missed_deadlines` chooses what to set aside, how a `TooLarge` prints, that fractions are in lowest terms, and how they print and convert to floats. The tests also compare each goal with a search of every order, on short lists.

@@ -15,6 +15,25 @@ pub spec fn missed_deadlines(queue: [DueTask]) -> Int {
   missed_deadlines(queue[..queue.size - 1]) + Int(is_late)
 }
 
+// True if the task at `index` is due no later than the other, and either is longer, or is as long
+// and was listed after it.
+pub spec fn yields_to(tasks: [DueTask], index: Int, other: Int) -> Bool {
+  require 0 <= index < tasks.size, 0 <= other < tasks.size
+
+  extra_time = tasks[index].duration - tasks[other].duration
+  tasks[index].deadline <= tasks[other].deadline
+    and (extra_time > 0 or (extra_time == 0 and index > other))
+}
+
+// True if a task is only set aside along with all of those that yield to it.
+pub spec fn are_fairly_set_aside(set_aside: [Int], tasks: [DueTask]) -> Bool {
+  every aside in set_aside {
+    0 <= aside < tasks.size and every index in 0..tasks.size {
+      if yields_to(tasks, index, aside) { set_aside.has(index) }
+    }
+  }
+}
+
 // Finds the order that misses the fewest deadlines, and the cost is how many it misses. Those tasks
 // are set aside: they're listed in `late`, and done after all the others.
 pub fn fewest_missed_deadlines(tasks: [DueTask]) -> Plan<i128> fails TooLarge {
@@ -45,6 +64,9 @@ pub fn fewest_missed_deadlines(tasks: [DueTask]) -> Plan<i128> fails TooLarge {
       and goes_by_deadline(result.late, tasks)
   }
 
+  // No task loses its place to one that should have yielded to it.
+  claim if succeeds { are_fairly_set_aside(result.late, tasks) }
+
   // No other order does better.
   claim if succeeds { result.saving >= 0 }
   claim every other: List<DueTask> {
@@ -72,7 +94,7 @@ fn is_set_aside_sooner(a: Candidate, b: Candidate) -> Bool {
 fn triage(tasks: [DueTask]) -> List<Int> {
   proved require total_duration(tasks) <= Int.max_value()
   claim is_order(result, tasks.size) and is_best_triage(tasks, result)
-  claim each_part_goes_by_deadline(tasks, result)
+  claim breaks_ties_fairly(tasks, result)
 
   by_deadline = sorted_order(tasks, is_due_sooner)
   is_set_aside = choose_set_aside(tasks, by_deadline)
@@ -96,6 +118,7 @@ fn choose_set_aside(tasks: [DueTask], by_deadline: [Int]) -> List<Bool> {
   proved require total_duration(arranged(tasks, by_deadline)) <= Int.max_value()
   claim result.size == tasks.size
   claim is_best_so_far(tasks, unflagged(by_deadline, result), by_deadline)
+  claim are_fairly_set_aside(by_deadline.filter(index => result[index]), tasks)
 
   proof order_has_no_repeats(by_deadline, tasks.size)
   proof nothing_is_unbeaten_at_first()
@@ -106,6 +129,7 @@ fn choose_set_aside(tasks: [DueTask], by_deadline: [Int]) -> List<Bool> {
     invariant every later in turn..tasks.size { not is_set_aside[by_deadline[later]] }
     invariant 0 <= now <= total_duration(arranged(tasks, by_deadline)[..turn])
     invariant is_on_track(tasks, by_deadline[..turn], is_set_aside, candidates.items(), now)
+    invariant is_fair_so_far(tasks, by_deadline[..turn], is_set_aside, now)
 
     spec seen = by_deadline[..turn]
     spec kept = unflagged(seen, is_set_aside)
@@ -120,6 +144,7 @@ fn choose_set_aside(tasks: [DueTask], by_deadline: [Int]) -> List<Bool> {
     now += next.duration
     if now <= tasks[index].deadline {
       proof best_after_keeping(tasks, kept, seen, index)
+      proof fair_after_keeping(tasks, seen, is_set_aside, index, now)
       continue
     }
 
@@ -127,6 +152,8 @@ fn choose_set_aside(tasks: [DueTask], by_deadline: [Int]) -> List<Bool> {
     proof {
       line_after_pop(tasks, kept + [index], pushed, candidates.items(), longest, now)
       best_after_setting_aside(tasks, kept, seen, index, place_of(longest.index, kept + [index]))
+      heap_gives_last_longest(tasks, kept + [index], pushed, longest, now)
+      fair_after_setting_aside(tasks, seen, is_set_aside, index, now, longest.index)
       flagging_removes_one(seen + [index], is_set_aside, place_of(longest.index, kept + [index]))
     }
 
@@ -134,6 +161,7 @@ fn choose_set_aside(tasks: [DueTask], by_deadline: [Int]) -> List<Bool> {
     now -= longest.duration
   }
 
+  proof fair_at_the_end(tasks, by_deadline, is_set_aside, now)
   is_set_aside
 }
 

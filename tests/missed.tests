@@ -18,6 +18,10 @@ test "of equally long tasks, the last that was listed is set aside" {
   expect fewest_missed_deadlines([task(4, each(4, 5)), task(4, each(4, 5))]).late == [1]
 }
 
+test "a task that was listed last is kept if it's only reached once room has been made" {
+  expect fewest_missed_deadlines([task(4, 4), task(4, 4), task(4, 8)]).late == [1]
+}
+
 test "an overdue task is late even if it takes no time" {
   expect fewest_missed_deadlines([task(0, -1), task(0, 0), task(3, 3)]).late == [0]
 }
