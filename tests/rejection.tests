@@ -75,6 +75,20 @@ test "the largest total is exact, and a larger one is refused" {
   expect cheapest_rejection([check(most, 1, 2), check(1, 1, 2)]) fails :total_duration
 }
 
+test "the largest cost has a float" {
+  most = Int.max_value()
+  expect cheapest_rejection([check(most, 0, 1)]).cost.to_float() == F64(most)
+}
+
+test "a saving that's too small for a float is still exact, and its float is 0" {
+  // The last two change places, which saves 1 in the runs that pass all of the others.
+  saving =
+    cheapest_rejection(List.filled(1100, check(1, 1, 2)) + [check(4, 1, 2), check(2, 1, 2)]).saving
+  one = Nat.from_u64(1)
+  expect saving.numerator == one and saving.denominator == one.shl(1100)
+  expect saving.to_float() == 0.0
+}
+
 // Rolls a die for each check in every possible way, and runs the chain on each roll.
 fn time_over_all_rolls(checks: [Check], order: [Int], roll_count: Int) -> Int {
   var total = 0
@@ -91,9 +105,11 @@ fn time_over_all_rolls(checks: [Check], order: [Int], roll_count: Int) -> Int {
   total
 }
 
+// True if the fraction is `top / bottom` in lowest terms.
 fn is_ratio(fraction: Fraction, top: Int, bottom: Int) -> Bool {
-  fraction.numerator.mul(Nat.from_u64(u64(bottom)))
-    == fraction.denominator.mul(Nat.from_u64(u64(top)))
+  common = top.gcd(bottom)
+  fraction.numerator == Nat.from_u64(u64(top / common))
+    and fraction.denominator == Nat.from_u64(u64(bottom / common))
 }
 
 type Faces = Int where 1 <= it <= 4
