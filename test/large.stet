@@ -33,6 +33,19 @@ fn timed_plan<Cost: Owned>(
   plan
 }
 
+// Each task is due at 1 or 0 in turn, so the odd indexes go first and then the even ones.
+fn verify_ties(durations: [Time]) {
+  tasks = List.filled_by(durations.size, index => DueTask {
+    duration: durations[index],
+    deadline: 1 - index % 2,
+  })
+
+  plan = timed_plan("equal deadlines", durations, () => dofirst.least_lateness(tasks))
+  indexes = List.filled_by(durations.size, index => index)
+  expected = indexes.filter(index => index % 2 == 1) + indexes.filter(index => index % 2 == 0)
+  verify(plan.order == expected, "the order of ties")
+}
+
 fn main() {
   var rng = random.new(1)
   durations = List<Time>.filled_by(task_count, _ => rng.below(1_000_000_000_000))
@@ -47,6 +60,7 @@ fn main() {
   lateness = timed_plan("least lateness", durations, () => dofirst.least_lateness(due))
   overruns = lateness.late.map(index => i128(lateness.finish_times[index] - due[index].deadline))
   verify(overruns.max() == lateness.cost and lateness.saving > 0, "the lateness")
+  verify_ties(durations)
 
   missed = timed_plan("fewest missed", durations, () => dofirst.fewest_missed_deadlines(due))
   late = missed.order.filter(index => missed.finish_times[index] > due[index].deadline)
