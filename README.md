@@ -71,8 +71,14 @@ For each of the four goals, and every list:
 
 `Chance.of` accepts just the chances from 0 to 1 whose `out_of` is positive, keeps both numbers as they were given, and never panics.
 
-The claims are at the top of each goal's function in goals/, and in proved.stet. Their lemmas are in proofs/. They rely on the claims of Stet's own sort, heap and big integers.
+The claims are at the top of those functions in goals/, and in proved.stet. Their lemmas are in proofs/.
 
-**Checked on every call:** `cheapest_rejection` reduces its fractions by a library's greatest common divisor, and would panic if that didn't divide exactly. The proof that it has no other panic assumes enough stack for a recursion that halves the list.
+**Where the proofs stop:** They end at the plan or failure that's returned. They take each cost's definition from a short `spec fn` beside its goal, and can't tell whether your checks are really independent. They rely on the claims of Stet's own sort, heap and big integers, some of which Stet assumes, and on having enough memory. `cheapest_rejection` also needs enough stack for a recursion that halves the list.
 
-**Only tested:** the rest of how `fewest_missed_deadlines` chooses what to set aside, how a `TooLarge` prints, that fractions are in lowest terms, and how they print and convert to floats. The tests also compare each goal with a search of every order, on short lists.
+**Checked on every call:** `cheapest_rejection` reduces its fractions by a library's greatest common divisor, and would panic if that didn't divide exactly. It's proved to have no other panic. The range of a duration, an importance or a chance is checked where you build it.
+
+**Only tested:**
+- Exactly which tasks `fewest_missed_deadlines` sets aside, where the rules above leave a choice (NOTES.md). It's compared with a plain version, on lists of up to 1,100 tasks.
+- That each cost's definition is the one in the table of goals. Each goal is compared with a separate replay of every order, on short lists.
+- That fractions are in lowest terms, and how they print and convert to floats.
+- How a `TooLarge` prints, and which numbers `Time.of` and `Importance.of` accept.
