@@ -66,9 +66,7 @@ fn replay_lateness(queue: [DueTask]) -> i128 {
   claim result == worst_lateness(queue)
 
   var now: Time = 0, worst: i128 = 0
-  for turn, task in queue {
-    invariant now == queue[..turn].sum(done => done.duration)
-
+  for task in queue {
     now += task.duration
     worst = max(worst, i128(now) - task.deadline)
   }

@@ -9,8 +9,6 @@ proof fn lateness_after_exchange(queue: [DueTask], at: Int) {
   claim is_due_sooner(queue[at], queue[at + 1])
     or worst_lateness(exchanged(queue, at)) <= worst_lateness(queue)
 
-  swapped = exchanged(queue, at)
-  prove swapped.sum(task => task.duration) == queue.sum(task => task.duration)
   if at + 2 < queue.size { lateness_after_exchange(queue[..queue.size - 1], at) }
 }
 

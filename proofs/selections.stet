@@ -109,7 +109,10 @@ proof fn setting_aside_outdoes(
   longest = kept[at].duration
   outdoes_rival(kept, seen, rival, longest)
   profit_at_high_price(kept, longest)
-  if rival.last() is some(last) { prove total_duration(rival) < total_duration(kept) }
+  if rival.last() is some(last) {
+    prove total_duration(rival) < total_duration(kept)  // Its last task is on time.
+  }
+
   prove rival.size < kept.size  // So one task can be spared.
 
   // At a low price the longest task made no profit. At a high one, the larger number gains more.
