@@ -3,7 +3,7 @@
 // A list is planned whole, and in pieces. Comparing the two leaves the machine's speed out of it,
 // and CPU time leaves out whatever else is running.
 
-import dofirst { Chance, Check }
+import dofirst { Chance, Check, DueTask, WeightedTask }
 import random
 import unix { Process }
 
@@ -12,7 +12,11 @@ import unix { Process }
 const piece_count = 100
 const max_slowdown = 20
 
-const check_count = 100_000
+const task_count = 200_000
+const check_count = 50_000
+
+// A sort or a heap may only be slow on a list that has some pattern.
+type Pattern = shuffled | rising | falling | rising_then_falling | all_equal
 
 data TooSlow { what: Text }
 
@@ -32,14 +36,45 @@ fn verify_growth<T: Plain>(what: Str, items: [T], plan: fn([T]) fails dofirst.To
   if whole > pieces * max_slowdown { fail TooSlow { what } }
 }
 
-fn main() {
-  var rng = random.new(1)
+fn numbers_in(pattern: Pattern, count: Size, edit rng: random.Rng) -> List<Int> {
+  List.filled_by(
+    count,
+    index => 1_000_000_000_000 + match pattern {
+      :shuffled => rng.below(1_000_000_000_000)
+      :rising => index
+      :falling => -index
+      :rising_then_falling => min(index, count - index)
+      :all_equal => 0
+    },
+  )
+}
 
-  // These chances are as fine as those that come from floats.
-  checks = List.filled_by(check_count, _ => Check {
-    duration: 1 + rng.below(1000),
-    rejects: Chance { times: rng.below(1 << 53), out_of: 1 << 53 },
+fn verify_each_goal(pattern: Pattern, edit rng: random.Rng) {
+  durations = numbers_in(pattern, task_count, edit rng)
+  weighted = durations.map(duration => WeightedTask { duration })
+  verify_growth("waiting, {pattern.name}", weighted, tasks => { _ = dofirst.least_waiting(tasks) })
+
+  // There's time for about half of these.
+  due = durations.map(duration => DueTask { duration, deadline: duration * task_count / 2 })
+  verify_growth("lateness, {pattern.name}", due, tasks => { _ = dofirst.least_lateness(tasks) })
+  verify_growth("missed, {pattern.name}", due, tasks => {
+    _ = dofirst.fewest_missed_deadlines(tasks)
   })
 
-  verify_growth("fine chances", checks, chain => { _ = dofirst.cheapest_rejection(chain) })
+  verify_rejection(pattern.name, numbers_in(pattern, check_count, edit rng), edit rng)
+}
+
+fn verify_rejection(what: Str, denominators: [Int], edit rng: random.Rng) {
+  checks = denominators.map(out_of => Check {
+    duration: 1 + rng.below(1000),
+    rejects: Chance { times: rng.below(out_of), out_of },
+  })
+
+  verify_growth("rejection, {what}", checks, chain => { _ = dofirst.cheapest_rejection(chain) })
+}
+
+fn main() {
+  var rng = random.new(1)
+  for pattern in Pattern.all { verify_each_goal(pattern, edit rng) }
+  verify_rejection("as fine as floats", List.filled(100_000, 1 << 53), edit rng)
 }
