@@ -54,7 +54,7 @@ Missed: 1, down from 2
 
 A cost is an `i128`, except that an expected time is an exact `Fraction`. That prints as `1450/3`, and has `numerator`, `denominator` and `to_float()`.
 
-A million tasks take under half a second. Exact fractions grow with the chain, so 100,000 checks with chances in thousandths take about 3 seconds, and beyond that the time grows roughly with the square of their number.
+A million tasks take about half a second. Checks take longer, since an exact fraction grows by the digits of each `out_of`. With chances in thousandths, 100,000 take about half a second, and a million about 8 seconds. Chances as fine as a float's take about four times as long.
 
 ## What's proved
 For each of the four goals, and every list:
@@ -63,7 +63,7 @@ For each of the four goals, and every list:
 - The finishing times, both costs and the saving are exactly those of a replay.
 - `late` has just the tasks that finish after their deadlines, and is empty if any order would meet them all. `fewest_missed_deadlines` puts them last, and its cost is their number.
 - A call always ends, and fails just when a total is too large. The failure names that total, or the durations if both are.
-- The first three goals never panic.
+- A call never panics.
 
 `least_waiting`, `least_lateness` and `cheapest_rejection` return exactly the order of their rule, with ties in their original order. For the two ratios, tasks that take no time come first.
 
@@ -73,9 +73,9 @@ For each of the four goals, and every list:
 
 The claims are at the top of those functions in goals/, and in proved.stet. Their lemmas are in proofs/.
 
-**Where the proofs stop:** They end at the plan or failure that's returned. They take each cost's definition from a short `spec fn` beside its goal, and can't tell whether your checks are really independent. They rely on the claims of Stet's own sort, heap and big integers, some of which Stet assumes, and on having enough memory. `cheapest_rejection` also needs enough stack for a recursion that halves the list.
+**Where the proofs stop:** They end at the plan or failure that's returned. They take each cost's definition from a short `spec fn` beside its goal, and can't tell whether your checks are really independent. They rely on the claims of Stet's own sort, heap and big integers, some of which Stet assumes, and on having enough memory. `cheapest_rejection` also needs enough stack for recursions that halve the list.
 
-**Checked on every call:** `cheapest_rejection` reduces its fractions by a library's greatest common divisor, and would panic if that didn't divide exactly. It's proved to have no other panic. The range of a duration, an importance or a chance is checked where you build it.
+**Checked on every call:** The range of a duration, an importance or a chance is checked where you build it.
 
 **Only tested:**
 - Exactly which tasks `fewest_missed_deadlines` sets aside, where the rules above leave a choice (NOTES.md). It's compared with a plain version, on lists of up to 1,100 tasks.

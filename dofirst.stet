@@ -10,7 +10,7 @@ part proofs/order, proofs/exchange, proofs/waiting, proofs/lateness, proofs/sele
 part proofs/missed, proofs/ties, proofs/rejection
 
 import big { Nat }
-import ./fraction
+import ./fraction { nat }
 
 must only panic explicitly
 

@@ -1,5 +1,7 @@
 // Exact fractions, for expected times. A product of chances soon outgrows any fixed size.
 
+part proofs/fraction
+
 import big { Nat }
 
 // A number that's 0 or more. It's in lowest terms, so `==` compares values.
@@ -29,22 +31,60 @@ pub fn Fraction.to_float(self) -> F64 {
     else panic("an expected time is at most the total duration, which fits in an Int")
 }
 
-// Returns `top / bottom`.
-internal fn in_lowest_terms(top: Nat, bottom: Nat) -> Fraction {
-  proved require bottom.value() > 0
-  claim result.equals(top.value(), bottom.value())
+// One of the numbers whose product is a denominator.
+internal type Factor = Int where it > 0
 
-  common = top.gcd(bottom)
-  Fraction { numerator: divide_exactly(top, common), denominator: divide_exactly(bottom, common) }
+internal spec fn product(factors: [Factor]) -> Int {
+  claim result > 0
+
+  first = factors.first() else return 1
+  first * product(factors[1..])
 }
 
-// The library's gcd isn't proved, so this checks that it really is a divisor.
-fn divide_exactly(number: Nat, divisor: Nat) -> Nat {
-  claim divisor.value() > 0 and result.value() * divisor.value() == number.value()
+// Returns `top` divided by the product of the factors. The gcd of two big numbers takes quadratic
+// time, so this divides by half of the factors and then by the rest, and only needs gcds of Ints.
+internal fn in_lowest_terms(top: Nat, factors: [Factor]) -> Fraction {
+  decreases factors.size
+  claim result.equals(top.value(), product(factors))
 
-  if number.div_rem(divisor) is some(division) and division.remainder.is_zero() {
-    return division.quotient
+  // Leaving out the whole part makes the numbers shrink along with the list.
+  division = top.div_rem(multiply(factors)) else panic("the factors are positive")
+  rest = if factors.size <= 1 {
+    remainder = division.remainder.to_u64() else panic("a remainder is less than its factor")
+    small_fraction(Int(remainder), factors.first() else 1)
+  } else {
+    middle = factors.size / 2
+    front = in_lowest_terms(division.remainder, factors[..middle])
+    back = in_lowest_terms(front.numerator, factors[middle..])
+    proof product_of_join(factors[..middle], factors[middle..])
+    Fraction { numerator: back.numerator, denominator: front.denominator.mul(back.denominator) }
   }
 
-  panic("a greatest common divisor divides both of its numbers")
+  prove rest.equals(division.remainder.value(), product(factors))
+  Fraction { ..rest, numerator: division.quotient.mul(rest.denominator).add(rest.numerator) }
+}
+
+fn small_fraction(top: Int, bottom: Factor) -> Fraction {
+  proved require top >= 0
+  claim result.equals(top, bottom)
+
+  common = top.gcd(bottom)
+  Fraction { numerator: nat(top / common), denominator: nat(bottom / common) }
+}
+
+// Halving the list leaves only a few products of large numbers.
+fn multiply(factors: [Factor]) -> Nat {
+  decreases factors.size
+  claim result.value() == product(factors)
+
+  if factors.size <= 1 { return nat(factors.first() else 1) }
+  middle = factors.size / 2
+  proof product_of_join(factors[..middle], factors[middle..])
+  multiply(factors[..middle]).mul(multiply(factors[middle..]))
+}
+
+internal fn nat(number: Int) -> Nat {
+  require number >= 0
+
+  Nat.from_u64(u64(number))
 }

@@ -1,7 +1,7 @@
 fn ratio(top: u64, bottom: u64) -> Fraction {
-  require bottom > 0
+  require 0 < bottom <= Int.max_value()
 
-  in_lowest_terms(Nat.from_u64(top), Nat.from_u64(bottom))
+  in_lowest_terms(Nat.from_u64(top), [Int(bottom)])
 }
 
 test "a fraction prints in lowest terms" {
@@ -15,14 +15,17 @@ test "equal values are equal fractions" (top: u16, bottom: u16, factor: u16) {
 
 test "a fraction has a float even if its parts are too large for one" {
   huge = Nat.from_u64(10).pow(400)
-  expect in_lowest_terms(huge.add(Nat.from_u64(1)), huge.shl(2)).to_float() == 0.25
+  factors = List<Factor>.filled(400, 10) + [4]
+  expect in_lowest_terms(huge.add(Nat.from_u64(1)), factors).to_float() == 0.25
 }
 
 test "a fraction too long for a machine word is reduced, and prints in full" {
   (one, common) = (Nat.from_u64(1), Nat.from_u64(7).pow(100))
   long = one.shl(64).add(one)  // Its low word is 1, but it isn't a whole number's denominator.
-  expect "{in_lowest_terms(common, long.mul(common))}" == "1/18446744073709551617"
-  expect "{in_lowest_terms(long.mul(common), common)}" == "18446744073709551617"
+  sevens = List<Factor>.filled(100, 7)
+  factors_of_long: List<Factor> = [274_177, 67_280_421_310_721]
+  expect "{in_lowest_terms(common, factors_of_long + sevens)}" == "1/18446744073709551617"
+  expect "{in_lowest_terms(long.mul(common), sevens)}" == "18446744073709551617"
 }
 
 test "a float is the nearest one" (top: u32, bottom: u32) {
@@ -33,4 +36,21 @@ test "a float is the nearest one" (top: u32, bottom: u32) {
 test "a float is rounded only once" {
   // As a float the denominator would round to the numerator, and the quotient would be 1.
   expect ratio(1 << 53, (1 << 53) + 1).to_float() == 1.0 - F64.epsilon() / 2.0
+}
+
+// Each factor is in the top, the bottom or both, so there's plenty to cancel.
+type Side = top | bottom | both
+
+test "agrees with dividing by one big gcd" (drawn: List<(Factor, Side)>) {
+  var top = nat(1), bottom = nat(1), factors = List<Factor>()
+  for (factor, side) in drawn {
+    if side != :bottom { top = top.mul(nat(factor)) }
+    if side != :top {
+      bottom = bottom.mul(nat(factor))
+      factors.push(factor)
+    }
+  }
+
+  (reduced, common) = (in_lowest_terms(top, factors), top.gcd(bottom))
+  expect reduced.numerator.mul(common) == top and reduced.denominator.mul(common) == bottom
 }

@@ -47,7 +47,7 @@ pub spec fn ranks_before(a: Check, b: Check) -> Bool {
 // the cost. The finishing times are those of a run in which every check passes.
 pub fn cheapest_rejection(checks: [Check]) -> Plan<Fraction> fails TooLarge {
   // Every list gets a plan, unless a total is too large.
-  claim never panics except [fraction.divide_exactly, "deep recursion"]
+  claim never panics except ["deep recursion"]
   claim terminates
   claim fails == (checks.sum(check => check.duration) > Int.max_value())
   claim succeeds or fails :total_duration
@@ -93,14 +93,17 @@ pub fn cheapest_rejection(checks: [Check]) -> Plan<Fraction> fails TooLarge {
   original = replay_checks(checks)
   saved =
     original.time_spent.checked_sub(best.time_spent) else panic("no order beats the sorted one")
+  faces = checks.map(check => fraction.Factor(check.rejects.out_of))
+  proof outcomes_multiply_faces(checks, faces)
+
   finish_times = finish_times_of(durations, order)
   Plan {
     order,
     finish_times,
     late: [],
-    cost: fraction.in_lowest_terms(best.time_spent, best.outcomes),
-    original_cost: fraction.in_lowest_terms(original.time_spent, original.outcomes),
-    saving: fraction.in_lowest_terms(saved, original.outcomes),
+    cost: fraction.in_lowest_terms(best.time_spent, faces),
+    original_cost: fraction.in_lowest_terms(original.time_spent, faces),
+    saving: fraction.in_lowest_terms(saved, faces),
   }
 }
 
@@ -157,10 +160,4 @@ fn replay_checks(chain: [Check]) -> Tally {
       }
     }
   }
-}
-
-fn nat(number: Int) -> Nat {
-  require number >= 0
-
-  Nat.from_u64(u64(number))
 }

@@ -21,6 +21,14 @@ proof fn tally_of_join(front: [Check], back: [Check]) {
   if front.size > 0 { tally_of_join(front[1..], back) }
 }
 
+proof fn outcomes_multiply_faces(chain: [Check], faces: [fraction.Factor]) {
+  require faces.size == chain.size, every at, check in chain { faces[at] == check.rejects.out_of }
+  decreases chain.size
+  claim outcomes(chain) == fraction.product(faces)
+
+  if chain.size > 0 { outcomes_multiply_faces(chain[1..], faces[1..]) }
+}
+
 proof fn outcomes_ignore_order(chain: [Check], other: [Check]) {
   require is_permutation(chain, other)
   decreases chain.size

@@ -8,7 +8,7 @@ import random
 import unix { Process }
 
 // Quadratic work would make the whole 100 times as slow as all of its pieces together. Sorting, and
-// multiplying big numbers, make it up to about 5 times as slow.
+// multiplying big numbers, make it up to about 8 times as slow.
 const piece_count = 100
 const max_slowdown = 20
 
