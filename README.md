@@ -69,6 +69,8 @@ For each of the four goals, and every list:
 
 `fewest_missed_deadlines` does the on-time tasks by deadline, and then the late ones by deadline, with ties in their original order. It never sets a task aside while keeping one that's due no later and is either longer, or as long and listed after it.
 
+Every `Fraction` is in lowest terms.
+
 `Chance.of` accepts just the chances from 0 to 1 whose `out_of` is positive, keeps both numbers as they were given, and never panics.
 
 The claims are at the top of those functions in goals/, and in proved.stet. Their lemmas are in proofs/.
@@ -80,5 +82,5 @@ The claims are at the top of those functions in goals/, and in proved.stet. Thei
 **Only tested:**
 - Exactly which tasks `fewest_missed_deadlines` sets aside, where the rules above leave a choice (NOTES.md). It's compared with a plain version, on lists of up to 1,100 tasks.
 - That each cost's definition is the one in the table of goals. Each goal is compared with a separate replay of every order, on short lists.
-- That fractions are in lowest terms, and how they print and convert to floats.
+- How fractions print and convert to floats, and that neither panics.
 - How a `TooLarge` prints, and which numbers `Time.of` and `Importance.of` accept.

@@ -7,6 +7,14 @@ import big { Nat }
 // A number that's 0 or more. It's in lowest terms, so `==` compares values.
 pub type Fraction { pub readonly numerator: Nat, pub readonly denominator: Nat }
   claim @denominator.value() > 0
+  claim are_coprime(@numerator.value(), @denominator.value())
+
+// True if `b` is positive, and no number above 1 divides both. The divisors are a range because
+// `every divisor: Int` would leave out those that don't fit in 64 bits.
+pub spec fn are_coprime(a: Int, b: Int) -> Bool {
+  opaque
+  b > 0 and every divisor in 2..=b { a % divisor != 0 or b % divisor != 0 }
+}
 
 // Prints as "7/2", or as "3" for a whole number.
 pub Fraction is Shown {
@@ -57,10 +65,12 @@ internal fn in_lowest_terms(top: Nat, factors: [Factor]) -> Fraction {
     front = in_lowest_terms(division.remainder, factors[..middle])
     back = in_lowest_terms(front.numerator, factors[middle..])
     proof product_of_join(factors[..middle], factors[middle..])
+    proof dividing_again_stays_reduced(front, back, product(factors[middle..]))
     Fraction { numerator: back.numerator, denominator: front.denominator.mul(back.denominator) }
   }
 
   prove rest.equals(division.remainder.value(), product(factors))
+  proof adding_whole_stays_reduced(rest, division.quotient.value())
   Fraction { ..rest, numerator: division.quotient.mul(rest.denominator).add(rest.numerator) }
 }
 
@@ -69,6 +79,7 @@ fn small_fraction(top: Int, bottom: Factor) -> Fraction {
   claim result.equals(top, bottom)
 
   common = top.gcd(bottom)
+  proof gcd_leaves_coprime(top, bottom)
   Fraction { numerator: nat(top / common), denominator: nat(bottom / common) }
 }
 
