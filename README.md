@@ -61,6 +61,7 @@ For each of the four goals, and every list:
 - No other order of the same tasks has a lower cost, so the saving is never negative.
 - Every task is in the order exactly once, including the late ones.
 - The finishing times, both costs and the saving are exactly those of a replay.
+- The plan's `cost` is what the table of goals says, worked out a second way from the plan's finishing times, or for checks, from how often each is reached.
 - `late` has just the tasks that finish after their deadlines, and is empty if any order would meet them all. `fewest_missed_deadlines` puts them last, and its cost is their number.
 - A call always ends, and fails just when a total is too large. The failure names that total, or the durations if both are.
 - A call never panics.
@@ -75,12 +76,13 @@ Every `Fraction` is in lowest terms.
 
 The claims are at the top of those functions in goals/, and in proved.stet. Their lemmas are in proofs/.
 
-**Where the proofs stop:** They end at the plan or failure that's returned. They take each cost's definition from a short `spec fn` beside its goal, and can't tell whether your checks are really independent. They rely on the claims of Stet's own sort, heap and big integers, some of which Stet assumes, and on having enough memory. `cheapest_rejection` also needs enough stack for recursions that halve the list.
+**Where the proofs stop:** They end at the plan or failure that's returned. They take the cost of any other order from a short `spec fn` beside its goal, and can't tell whether your checks are really independent. They rely on the claims of Stet's own sort, heap and big integers, some of which Stet assumes, and on having enough memory. `cheapest_rejection` also needs enough stack for recursions that halve the list.
 
 **Checked on every call:** The range of a duration, an importance or a chance is checked where you build it.
 
 **Only tested:**
 - Exactly which tasks `fewest_missed_deadlines` sets aside, where the rules above leave a choice (NOTES.md). It's compared with a plain version, on lists of up to 1,100 tasks.
-- That each cost's definition is the one in the table of goals. Each goal is compared with a separate replay of every order, on short lists.
+- That those definitions match the table of goals for orders other than the plan's, such as your original one. Each goal is compared with a separate replay of every order, on short lists.
 - How fractions print and convert to floats, and that neither panics.
+- That the time grows little faster than the list, by test/growth.stet.
 - How a `TooLarge` prints, and which numbers `Time.of` and `Importance.of` accept.

@@ -25,6 +25,36 @@ proof fn meeting_deadlines_is_free(queue: [DueTask]) {
   if queue.size > 0 { meeting_deadlines_is_free(queue[..queue.size - 1]) }
 }
 
+// No lateness is reported unless some task really is that late.
+pub proof fn no_lateness_is_made_up(tasks: [DueTask]) {
+  claim if dofirst.least_lateness(tasks) returns plan {
+    plan.cost == 0 or any index in plan.late {
+      plan.finish_times[index] - tasks[index].deadline == plan.cost
+    }
+  }
+
+  if dofirst.least_lateness(tasks) returns plan {
+    some_task_is_worst(tasks, plan.order, plan.finish_times, tasks.size)
+  }
+}
+
+proof fn some_task_is_worst(tasks: [DueTask], order: [Int], times: [dofirst.Time], turns: Int) {
+  spec durations = tasks.map(task => task.duration)
+
+  require dofirst.are_finish_times(times, durations, order), 0 <= turns <= order.size
+  decreases turns
+
+  spec queue = dofirst.arranged(tasks, order)[..turns]
+  spec worst = dofirst.worst_lateness(queue)
+  claim worst == 0 or any index in order { times[index] - tasks[index].deadline == worst }
+
+  if turns > 0 {
+    some_task_is_worst(tasks, order, times, turns - 1)
+    prove dofirst.arranged(durations, order)[..turns] == queue.map(task => task.duration)
+    prove times[order[turns - 1]] == queue.sum(task => task.duration)
+  }
+}
+
 // The reported waiting is what a caller gets by adding up the reported finishing times.
 pub proof fn no_waiting_is_hidden(tasks: [WeightedTask]) {
   claim if dofirst.least_waiting(tasks) returns plan {
@@ -49,6 +79,66 @@ proof fn waiting_adds_up(tasks: [WeightedTask], order: [Int], times: [dofirst.Ti
     queue = dofirst.arranged(tasks, order)[..turns]
     waiting_adds_up(tasks, order, times, turns - 1)
     prove dofirst.arranged(durations, order)[..turns] == queue.map(task => task.duration)
+  }
+}
+
+// Of all the ways in which the checks' dice can fall, how many pass every check before this turn.
+spec fn rolls_reaching(chain: [Check], turn: Int) -> Int {
+  first = chain.first() else return 1
+  faces = if turn > 0 { first.rejects.out_of - first.rejects.times } else { first.rejects.out_of }
+  faces * rolls_reaching(chain[1..], turn - 1)
+}
+
+// The time that the first so many checks take, over all of the rolls.
+spec fn time_charged(chain: [Check], turns: Int) -> Int {
+  require 0 <= turns <= chain.size
+
+  if turns == 0 { return 0 }
+  time_charged(chain, turns - 1) + chain[turns - 1].duration * rolls_reaching(chain, turns - 1)
+}
+
+// Each check's duration counts toward the expected time exactly as often as the check is reached.
+pub proof fn no_check_is_free(checks: [Check]) {
+  claim if dofirst.cheapest_rejection(checks) returns plan {
+    chain = dofirst.arranged(checks, plan.order)
+    plan.cost.equals(time_charged(chain, chain.size), rolls_reaching(chain, 0))
+  }
+
+  if dofirst.cheapest_rejection(checks) returns plan {
+    chain = dofirst.arranged(checks, plan.order)
+    every_roll_starts(chain, 0)
+    charges_add_up(chain)
+  }
+}
+
+proof fn every_roll_starts(chain: [Check], turn: Int) {
+  require turn <= 0
+  decreases chain.size
+  claim rolls_reaching(chain, turn) == dofirst.outcomes(chain)
+
+  if chain.size > 0 { every_roll_starts(chain[1..], turn - 1) }
+}
+
+proof fn charges_after_first(chain: [Check], turns: Int) {
+  require 1 <= turns <= chain.size
+  decreases turns
+
+  spec first = chain[0]
+  claim time_charged(chain, turns)
+    == first.duration * rolls_reaching(chain, 0)
+      + (first.rejects.out_of - first.rejects.times) * time_charged(chain[1..], turns - 1)
+
+  if turns > 1 { charges_after_first(chain, turns - 1) }
+}
+
+proof fn charges_add_up(chain: [Check]) {
+  decreases chain.size
+  claim time_charged(chain, chain.size) == dofirst.time_spent(chain)
+
+  if chain.size > 0 {
+    every_roll_starts(chain, 0)
+    charges_after_first(chain, chain.size)
+    charges_add_up(chain[1..])
   }
 }
 
