@@ -3,6 +3,9 @@
 ## Open questions about the spec
 - **Does "least lateness" mean the worst task's lateness, or the total?** It's taken as the worst, which is what earliest deadline first is best for. No sorting rule is best for the total.
 - **Does finishing early count as negative lateness?** It's taken as none, so the cost is 0 when every deadline is met.
+- **Should the original order be kept when nothing is saved?** The rule is always applied, which can make a task late for no gain. Given tasks of 5 and 1, both due at 5, `fewest_missed_deadlines` swaps them, so that the first is late and not the second. `least_lateness` can leave more tasks late than before, with a saving of 0.
+- **Does it matter which tasks are set aside, when several choices miss equally few?** It's taken as the classic choice, which is under "Other rules". The alternative is to let the caller say which matter most.
+- **Should importances that add up to more than an Int holds be accepted?** They're refused, so that every cost is sure to fit in an i128, though some such lists' costs would. Accepting them all would make the cost a big integer.
 
 ## Rules that must always hold
 1. No other order of my tasks does better on the goal that I chose.
