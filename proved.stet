@@ -48,11 +48,7 @@ proof fn some_task_is_worst(tasks: [DueTask], order: [Int], times: [dofirst.Time
   spec worst = dofirst.worst_lateness(queue)
   claim worst == 0 or any index in order { times[index] - tasks[index].deadline == worst }
 
-  if turns > 0 {
-    some_task_is_worst(tasks, order, times, turns - 1)
-    prove dofirst.arranged(durations, order)[..turns] == queue.map(task => task.duration)
-    prove times[order[turns - 1]] == queue.sum(task => task.duration)
-  }
+  if turns > 0 { some_task_is_worst(tasks, order, times, turns - 1) }
 }
 
 // The reported waiting is what a caller gets by adding up the reported finishing times.

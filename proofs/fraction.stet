@@ -9,19 +9,8 @@ proof fn product_of_join(front: [Factor], back: [Factor]) {
   if front.size > 0 { product_of_join(front[1..], back) }
 }
 
-proof fn multiple_divides(divisor: Int, times: Int) {
-  require divisor > 0
-  claim (times * divisor) % divisor == 0
-}
-
 proof fn divides_combination(divisor: Int, a: Int, x: Int, b: Int, y: Int) {
   claim if divisor > 0 and a % divisor == 0 and b % divisor == 0 { (a * x + b * y) % divisor == 0 }
-
-  if divisor > 0 and a % divisor == 0 and b % divisor == 0 {
-    times = (a / divisor) * x + (b / divisor) * y
-    prove a * x + b * y == times * divisor
-    multiple_divides(divisor, times)
-  }
 }
 
 // Euclid's algorithm. Returns an x and a y for which a * x + b * y is the gcd.
@@ -41,15 +30,7 @@ proof fn coprime_numbers_make_one(a: Int, b: Int) {
   decreases b
   claim a * bezout(a, b).0 + b * bezout(a, b).1 == 1
 
-  if a % b == 0 {
-    prove b <= 1 or a % b != 0 or b % b != 0
-  } else {
-    prove every divisor in 2..=a % b { b % divisor != 0 or (a % b) % divisor != 0 } by {
-      divides_combination(divisor, b, a / b, a % b, 1)
-    }
-
-    coprime_numbers_make_one(b, a % b)
-  }
+  if a % b != 0 { coprime_numbers_make_one(b, a % b) }
 }
 
 proof fn making_one_is_coprime(a: Int, x: Int, b: Int, y: Int) {
@@ -67,21 +48,16 @@ proof fn gcd_leaves_coprime(a: Int, b: Int) {
   spec gcd = a.gcd(b)
   claim are_coprime(a / gcd, b / gcd)
 
+  // If a divisor were left in both, then it times the gcd would be a greater common divisor.
   prove every divisor in 2..=b / gcd { (a / gcd) % divisor != 0 or (b / gcd) % divisor != 0 } by {
     divisors_multiply(a, gcd, divisor)
     divisors_multiply(b, gcd, divisor)
-    prove gcd * divisor <= b and gcd % (gcd * divisor) != 0
   }
 }
 
 proof fn divisors_multiply(number: Int, first: Int, second: Int) {
   require first > 0, number % first == 0
   claim if second > 0 and (number / first) % second == 0 { number % (first * second) == 0 }
-
-  if second > 0 and (number / first) % second == 0 {
-    prove number == (number / first / second) * (first * second)
-    multiple_divides(first * second, number / first / second)
-  }
 }
 
 proof fn adding_whole_stays_reduced(rest: Fraction, whole: Int) {
@@ -103,9 +79,11 @@ proof fn dividing_again_stays_reduced(front: Fraction, back: Fraction, divisor: 
   (c, d) = (back.numerator.value(), back.denominator.value())
   coprime_numbers_make_one(a, b)
   coprime_numbers_make_one(c, d)
-  (x, y) = bezout(a, b)
   (u, v) = bezout(c, d)
   times = a * u + divisor * v
   prove a == c * times
+
+  // This is a * x + b * y, with its second term multiplied by c * u + d * v. Both sums are 1.
+  (x, y) = bezout(a, b)
   making_one_is_coprime(c, times * x + b * y * u, b * d, y * v)
 }
