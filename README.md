@@ -74,7 +74,7 @@ Every `Fraction` is in lowest terms.
 
 `Chance.of` accepts just the chances from 0 to 1 whose `out_of` is positive, keeps both numbers as they were given, and never panics.
 
-The claims are at the top of those functions in goals/, and in proved.stet. Their lemmas are in proofs/.
+The claims are at the top of those functions in goals/, under `Fraction` in fraction.stet, and in proved.stet. Their lemmas are in proofs/.
 
 **Where the proofs stop:** They end at the plan or failure that's returned. They take the cost of any other order from a short `spec fn` beside its goal, and can't tell whether your checks are really independent. They rely on the claims of Stet's own sort, heap and big integers, some of which Stet assumes, and on having enough memory. `cheapest_rejection` also needs enough stack for recursions that halve the list.
 
@@ -82,7 +82,7 @@ The claims are at the top of those functions in goals/, and in proved.stet. Thei
 
 **Only tested:**
 - Exactly which tasks `fewest_missed_deadlines` sets aside, where the rules above leave a choice (NOTES.md). It's compared with a plain version, on lists of up to 1,100 tasks.
-- That those definitions match the table of goals for orders other than the plan's, such as your original one. Each goal is compared with a separate replay of every order, on short lists.
+- That those `spec fn`s match the table of goals for orders other than the plan's, such as your original one. Each goal is compared with a separate replay of every order, on short lists.
 - How fractions print and convert to floats, and that neither panics.
 - That the time grows little faster than the list, by test/growth.stet.
 - How a `TooLarge` prints, and which numbers `Time.of` and `Importance.of` accept.
