@@ -11,6 +11,8 @@ pub type LinkProblem =
   | unknown_index(Int)
   // The tasks of one circle, each once, following the links from its lowest index.
   | circle(List<Int>)
+  // The size of a list that's over `max_linked_deadlines`.
+  | list_too_long(Int)
 
 LinkProblem is Shown {
   fn text(self) -> Text {
@@ -20,6 +22,8 @@ LinkProblem is Shown {
         round_trip = (tasks + tasks.first_items(1)).map(index => "{index}")
         "the links go round in a circle: {round_trip.join(" before ")}"
       }
+      :list_too_long(size) => "the list has {size} tasks, and with links, the limit for fewest "
+        + "missed deadlines is {max_linked_deadlines}"
     }
   }
 }
