@@ -13,6 +13,8 @@ pub type LinkProblem =
   | circle(List<Int>)
   // The size of a list that's over `max_linked_deadlines`.
   | list_too_long(Int)
+  // Of several such groups, it's the one with the lowest index.
+  | group_too_large(LargeGroup)
 
 LinkProblem is Shown {
   fn text(self) -> Text {
@@ -24,6 +26,9 @@ LinkProblem is Shown {
       }
       :list_too_long(size) => "the list has {size} tasks, and with links, the limit for fewest "
         + "missed deadlines is {max_linked_deadlines}"
+      :group_too_large(group) => "the group whose lowest index is {group.lowest_index} has "
+        + "{group.size} tasks, and the limit is {max_tangled_group} for a group in which a task "
+        + "has links from two others"
     }
   }
 }
