@@ -35,6 +35,11 @@ fn can_end(set: TaskSet, task: Place, followers: [TaskSet]) -> Bool {
   includes(set, task) and not overlap(set, followers[task])
 }
 
+// True if nothing in the set waits for a task outside it.
+fn can_come_first(set: TaskSet, followers: [TaskSet]) -> Bool {
+  every task, waiters in followers { includes(set, task) or not overlap(set, waiters) }
+}
+
 // Returns the order of all the tasks, given each set's last task.
 fn unwind(size: Size, lasts: [Place?]) -> List<Int> {
   var order = List.filled(size, 0), set = whole_set(size)

@@ -59,3 +59,45 @@ pub fn random_links(edit rng: random.Rng, size: Int) -> List<Link> {
 
   scrambled(edit rng, size, pairs)
 }
+
+// Returns links that make a few groups, of which some are trees and some are tangled.
+pub fn random_groups(edit rng: random.Rng, size: Int) -> List<Link> {
+  var pairs = List<(Int, Int)>(), start = 0
+  while start < size {
+    end = start + 1 + rng.below(size - start)
+    links_each = 1 + rng.below(2)
+    for second in start + 1..end {
+      for _ in 0..links_each { pairs.push((start + rng.below(second - start), second)) }
+    }
+
+    start = end
+  }
+
+  scrambled(edit rng, size, pairs)
+}
+
+pub fn is_workable(order: [Int], size: Int, links: [Link]) -> Bool {
+  order.size == size
+    and every turn, index in order { ready_after(order[..turn], size, links).has(index) }
+}
+
+// Returns the least cost of any order that keeps the links, for lists that have too many orders to
+// try. It knows nothing of groups or ratios. `step` is what a task adds after a set of others.
+pub fn least_cost(size: Int, links: [Link], step: fn([Int], Int) -> Int) -> Int {
+  var costs = Map<List<Int>, Int>()
+  costs[[]] = 0
+  for _ in 0..size {
+    var longer = Map<List<Int>, Int>()
+    for done, cost in costs {
+      for next in ready_after(done, size, links) {
+        total = cost + step(done, next)
+        edit least = longer.get_or_insert((done + [next]).sorted(), total)
+        least = min(least, total)
+      }
+    }
+
+    costs = longer
+  }
+
+  costs.values()[0]
+}

@@ -1,0 +1,100 @@
+import dofirst { LargeGroup, Link, WeightedTask, least_waiting_with_links }
+import random
+import ./linked_model { links_of }
+import ./model
+
+fn task(duration: dofirst.Time, importance: dofirst.Importance) -> WeightedTask {
+  WeightedTask { duration, importance }
+}
+
+test "a poor task goes first if an important one waits for it" {
+  tasks = [task(3, 2), task(4, 1), task(6, 1), task(1, 10)]
+  plan = least_waiting_with_links(tasks, links_of([(2, 3)]))
+  expect plan.order == [2, 3, 0, 1] and plan.finish_times == [10, 14, 6, 7]
+  expect plan.cost == 110 and plan.original_cost == 166 and plan.saving == 56
+}
+
+test "a task may wait for two others, and a link may be repeated" {
+  tasks = [task(1, 8), task(4, 0), task(2, 1), task(3, 1)]
+  plan = least_waiting_with_links(tasks, links_of([(1, 0), (2, 0), (1, 0)]))
+  expect plan.order == [2, 1, 0, 3] and plan.finish_times == [7, 6, 2, 10]
+  expect plan.cost == 68 and plan.original_cost == 72 and plan.saving == 4
+}
+
+test "the original cost is that of the list made workable" {
+  plan = least_waiting_with_links([task(1, 1), task(2, 1), task(9, 1)], links_of([(2, 0)]))
+  expect plan.order == [1, 2, 0] and plan.finish_times == [12, 2, 11]
+  expect plan.cost == 25 and plan.original_cost == 25 and plan.saving == 0
+}
+
+test "a group of 17 is only planned if it's a tree" {
+  tasks = List.filled(17, task(1, 1))
+  funnel = List.filled_by(16, first => Link { first, second: 16 })
+  star = List.filled_by(16, second => Link { first: 16, second })
+  expect least_waiting_with_links(tasks, funnel) fails :group_too_large(LargeGroup {
+    size: 17,
+    lowest_index: 0,
+  })
+
+  expect least_waiting_with_links(tasks, funnel[1..]).cost == 153
+  expect least_waiting_with_links(tasks, star).cost == 153
+}
+
+test "the largest totals are exact, in a tree and in a tangled group" {
+  most = Int.max_value()
+  tasks = [task(0, most), task(most - 1, 0), task(1, 0)]
+  links = links_of([(1, 0), (2, each(0, 1))])
+  expect least_waiting_with_links(tasks, links).cost == i128(most) * most
+}
+
+test "runs whose ratios a float can't tell apart are still ordered" {
+  n = 1 << 60
+  tasks = [task(n, 0), task(0, n - 1), task(n + 1, 0), task(0, n)]
+  plan = least_waiting_with_links(tasks, links_of([(0, 1), (2, 3)]))
+  expect plan.order == [2, 3, 0, 1] and plan.saving == 1
+}
+
+// Some lists are full of zeros and ties, and some have few.
+fn random_tasks(edit rng: random.Rng, size: Int) -> List<WeightedTask> {
+  limit = [2, 4, 30][rng.below(3)]
+  List.filled_by(size, _ => task(rng.below(limit), rng.below(limit)))
+}
+
+fn cost_of(tasks: [WeightedTask], order: [Int]) -> Int {
+  times = model.finish_times(tasks.map(each => Int(each.duration)), order)
+  order.sum(index => tasks[index].importance * times[index])
+}
+
+test "agrees with a search of every order that keeps the links" (seed: u64) {
+  var rng = random.new(seed)
+  for size in 2..=linked_model.max_searched {
+    tasks = random_tasks(edit rng, size)
+    links = linked_model.random_links(edit rng, size)
+    orders = linked_model.all_orders(size, links)
+    plan = least_waiting_with_links(tasks, links)
+
+    expect orders.has(plan.order) and plan.late == []
+    expect plan.finish_times
+      == model.finish_times(tasks.map(each => Int(each.duration)), plan.order)
+    expect plan.cost == cost_of(tasks, plan.order)
+    expect orders.all(order => plan.cost <= cost_of(tasks, order))
+    expect plan.original_cost == cost_of(tasks, linked_model.made_workable(size, links))
+    expect plan.saving == plan.original_cost - plan.cost
+  }
+}
+
+test "agrees with a search of every set, on longer lists that have several groups" (seed: u64) {
+  var rng = random.new(seed)
+  for size in 8..=13 {
+    tasks = random_tasks(edit rng, size)
+    links = linked_model.random_groups(edit rng, size)
+    plan = least_waiting_with_links(tasks, links)
+    least = linked_model.least_cost(size, links, (done, next) => {
+      tasks[next].importance * (done + [next]).sum(index => tasks[index].duration)
+    })
+
+    expect linked_model.is_workable(plan.order, size, links)
+    expect plan.cost == least and plan.cost == cost_of(tasks, plan.order)
+    expect least_waiting_with_links(tasks, linked_model.restated(edit rng, links)) == plan
+  }
+}
