@@ -89,10 +89,21 @@ pub fn cheapest_rejection(checks: [Check]) -> Plan<Fraction> fails TooLarge {
   prove is_strict_weak_order(checks, is_quicker_per_rejection)
   proof rejection_rule_is_best(arranged(checks, order), checks)
 
+  plan_checks(checks, durations, order, replay_checks(checks))
+}
+
+// Works out the times and costs of the best order.
+fn plan_checks(
+  checks: [Check],
+  durations: [Time],
+  take order: List<Int>,
+  original: Tally,
+) -> Plan<Fraction> {
+  proved require is_order(order, checks.size), durations == checks.map(check => check.duration)
+  proved require durations.sum() <= Int.max_value()
+
   best = replay_checks(arrange(checks, order))
-  original = replay_checks(checks)
-  saved =
-    original.time_spent.checked_sub(best.time_spent) else panic("no order beats the sorted one")
+  saved = original.time_spent.checked_sub(best.time_spent) else panic("no order beats the best one")
   faces = checks.map(check => fraction.Factor(check.rejects.out_of))
   proof outcomes_multiply_faces(checks, faces)
 
@@ -153,11 +164,15 @@ fn replay_checks(chain: [Check]) -> Tally {
       middle = chain.size / 2
       (front, back) = (replay_checks(chain[..middle]), replay_checks(chain[middle..]))
       proof tally_of_join(chain[..middle], chain[middle..])
-      Tally {
-        outcomes: front.outcomes.mul(back.outcomes),
-        passes: front.passes.mul(back.passes),
-        time_spent: front.time_spent.mul(back.outcomes).add(front.passes.mul(back.time_spent)),
-      }
+      join_tallies(front, back)
     }
+  }
+}
+
+fn join_tallies(front: Tally, back: Tally) -> Tally {
+  Tally {
+    outcomes: front.outcomes.mul(back.outcomes),
+    passes: front.passes.mul(back.passes),
+    time_spent: front.time_spent.mul(back.outcomes).add(front.passes.mul(back.time_spent)),
   }
 }

@@ -1,0 +1,106 @@
+import big { Nat }
+import dofirst { Chance, Check, Fraction, LargeGroup, Link, cheapest_rejection_with_links }
+import random
+import ./linked_model { links_of }
+import ./model
+
+fn check(duration: dofirst.Time, times: Int, out_of: Int) -> Check {
+  Check { duration, rejects: Chance { times, out_of } }
+}
+
+test "a build that never rejects goes first, for the sake of the tests that wait for it" {
+  checks = [check(4, 1, 10), check(10, 0, 1), check(6, 1, 4), check(2, 1, 2)]
+  plan = cheapest_rejection_with_links(checks, links_of([(1, 2), (1, 3)]))
+  expect plan.order == [1, 3, 2, 0] and plan.finish_times == [22, 10, 18, 12]
+  expect "{plan.cost} {plan.original_cost} {plan.saving}" == "33/2 79/4 13/4"
+}
+
+test "links are kept even after a certain rejection" {
+  checks = [check(1, 1, 2), check(9, 0, 1), check(1, 1, 1)]
+  plan = cheapest_rejection_with_links(checks, links_of([(1, 0)]))
+  expect plan.order == [2, 1, 0] and "{plan.cost}" == "1"
+}
+
+test "a group of 17 is only planned if it's a tree" {
+  checks = List.filled(17, check(1, 1, 2))
+  funnel = List.filled_by(16, first => Link { first, second: 16 })
+  star = List.filled_by(16, second => Link { first: 16, second })
+  expect cheapest_rejection_with_links(checks, funnel) fails :group_too_large(group)
+    and group == LargeGroup { size: 17, lowest_index: 0 }
+  expect "{cheapest_rejection_with_links(checks, funnel[1..]).cost}" == "131071/65536"
+  expect "{cheapest_rejection_with_links(checks, star).cost}" == "131071/65536"
+}
+
+test "runs whose ratios a float can't tell apart are still ordered" {
+  (n, most) = (1 << 61, Int.max_value())
+  checks = [check(n, 0, 1), check(0, most - 2, most - 1), check(n, 0, 1), check(0, most - 1, most)]
+  expect cheapest_rejection_with_links(checks, links_of([(0, 1), (2, 3)])).order == [2, 3, 0, 1]
+}
+
+// Many of these take no time, never reject or always do.
+fn random_checks(edit rng: random.Rng, size: Int) -> List<Check> {
+  (time_limit, most_faces) = ([2, 4, 30][rng.below(3)], [2, 12][rng.below(2)])
+  List.filled_by(size, _ => {
+    out_of = 1 + rng.below(most_faces)
+    check(rng.below(time_limit), rng.below(out_of + 1) / (1 + rng.below(3)), out_of)
+  })
+}
+
+// Of all the ways in which the dice can fall, how many pass these checks.
+fn rolls_passing(checks: [Check], done: [Int]) -> Int {
+  var rolls = 1
+  for index, each in checks {
+    rolls *= each.rejects.out_of - if done.has(index) { each.rejects.times } else { 0 }
+  }
+
+  rolls
+}
+
+fn time_over_all_rolls(checks: [Check], order: [Int]) -> Int {
+  var total = 0
+  for turn, index in order {
+    total += checks[index].duration * rolls_passing(checks, order[..turn])
+  }
+
+  total
+}
+
+fn is_average(fraction: Fraction, total: Int, checks: [Check]) -> Bool {
+  fraction.numerator.mul(Nat.from_u64(u64(rolls_passing(checks, []))))
+    == fraction.denominator.mul(Nat.from_u64(u64(total)))
+}
+
+test "agrees with a search of every order that keeps the links" (seed: u64) {
+  var rng = random.new(seed)
+  for size in 2..=linked_model.max_searched {
+    checks = random_checks(edit rng, size)
+    links = linked_model.random_links(edit rng, size)
+    orders = linked_model.all_orders(size, links)
+    plan = cheapest_rejection_with_links(checks, links)
+    best = time_over_all_rolls(checks, plan.order)
+    original = time_over_all_rolls(checks, linked_model.made_workable(size, links))
+
+    expect orders.has(plan.order) and plan.late == []
+    expect plan.finish_times
+      == model.finish_times(checks.map(each => Int(each.duration)), plan.order)
+    expect orders.all(order => best <= time_over_all_rolls(checks, order))
+    expect is_average(plan.cost, best, checks) and is_average(plan.original_cost, original, checks)
+    expect is_average(plan.saving, original - best, checks)
+  }
+}
+
+test "agrees with a search of every set, on longer lists that have several groups" (seed: u64) {
+  var rng = random.new(seed)
+  for size in 8..=13 {
+    checks = random_checks(edit rng, size)
+    links = linked_model.random_groups(edit rng, size)
+    plan = cheapest_rejection_with_links(checks, links)
+    least = linked_model.least_cost(size, links, (done, next) => {
+      checks[next].duration * rolls_passing(checks, done)
+    })
+
+    expect linked_model.is_workable(plan.order, size, links)
+    expect time_over_all_rolls(checks, plan.order) == least and is_average(plan.cost, least, checks)
+    expect cheapest_rejection_with_links(checks, linked_model.restated(edit rng, links)) == plan
+  }
+}
