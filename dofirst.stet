@@ -9,7 +9,7 @@ part order, deadlines, goals/waiting, goals/lateness, goals/missed, goals/reject
 part links/links, links/circle, links/sets, links/lateness, links/missed, links/groups
 part links/ratios, links/waiting, links/rejection
 part proofs/order, proofs/exchange, proofs/waiting, proofs/lateness, proofs/selections
-part proofs/missed, proofs/ties, proofs/rejection, proofs/links
+part proofs/missed, proofs/ties, proofs/rejection, proofs/links, proofs/linked_lateness
 
 import big { Nat }
 import ./fraction { nat }

@@ -172,3 +172,23 @@ proof fn turning_keeps_circle(circle: [Int], start: Int, links: [Link]) {
   require is_circle(circle, links), 0 <= start < circle.size
   claim is_circle(circle[start..] + circle[..start], links)
 }
+
+proof fn order_has_every_index(order: [Int], size: Int) {
+  require is_order(order, size)
+  claim every index in 0..size { order.has(index) }
+
+  each_once_is_an_order(order, size)
+}
+
+proof fn orders_keep_items<T: Exact>(items: [T]) {
+  claim every order: List<Int> {
+    if is_order(order, items.size) { is_permutation(arranged(items, order), items) }
+  } by {
+    arranging_keeps_items(items, order)
+  }
+}
+
+proof fn unlinked_list_is_workable<T: Exact>(items: [T]) {
+  spec listed = range_list(0, items.size)
+  claim is_made_workable(listed, items.size, []) and identical(arranged(items, listed), items)
+}
