@@ -5,33 +5,107 @@ part of dofirst
 // The most tasks that `fewest_missed_deadlines_with_links` takes, if there's any link.
 pub const max_linked_deadlines = 20
 
+// True if a late task only comes before an on-time one where that, or a task between them, waits
+// for it. The same goes for the one between if it's late, so an on-time task waits in the end.
+pub spec fn holds_back_late_tasks(order: [Int], late: [Int], links: [Link]) -> Bool {
+  every turn in 0..order.size {
+    every earlier in 0..turn {
+      if late.has(order[earlier]) and not late.has(order[turn]) {
+        is_awaited(order[earlier], order[..=turn], links)
+      }
+    }
+  }
+}
+
+pub spec fn is_awaited(index: Int, among: [Int], links: [Link]) -> Bool {
+  any other in among { is_linked(index, other, links) }
+}
+
 // Like `fewest_missed_deadlines`, but finds the best order that keeps every link. A late task only
 // comes before one that's on time if an on-time task waits for it, directly or through others.
 pub fn fewest_missed_deadlines_with_links(tasks: [DueTask], links: [Link]) -> Plan<i128>
     fails TooLarge | LinkProblem {
+  // A list is only refused for the first of its problems.
+  claim never panics
+  claim terminates
+  claim (fails :total_duration) == (tasks.sum(task => task.duration) > Int.max_value())
+  claim succeeds or fails :total_duration | :unknown_index(_) | :circle(_) | :list_too_long(_)
+  claim if fails LinkProblem(problem) { is_first_problem(problem, tasks.size, links) }
+
+  // With any link, the limit is 20 tasks.
+  claim if fails :list_too_long(size) { size == tasks.size and size > 20 and not links.is_empty() }
+  claim if succeeds { tasks.size <= 20 or links.is_empty() }
+
+  // Every task appears once, every link is kept, and the times and costs are those of a replay.
+  claim if succeeds {
+    is_workable(result.order, tasks.size, links)
+      and are_finish_times(result.finish_times, tasks.map(task => task.duration), result.order)
+      and lists_late_tasks(result, tasks)
+      and result.cost == missed_deadlines(arranged(tasks, result.order))
+      and result.saving == result.original_cost - result.cost
+  }
+
+  claim if succeeds {
+    any original: List<Int> {
+      is_made_workable(original, tasks.size, links)
+        and result.original_cost == missed_deadlines(arranged(tasks, original))
+    }
+  }
+
+  // The cost counts the late tasks, and they come last unless an on-time task waits for them.
+  claim if succeeds {
+    result.late.size == result.cost and holds_back_late_tasks(result.order, result.late, links)
+  }
+
+  // No other order that keeps the links does better.
+  claim if succeeds { result.saving >= 0 }
+  claim every other: List<Int> {
+    if succeeds and is_workable(other, tasks.size, links) {
+      result.cost <= missed_deadlines(arranged(tasks, other))
+    }
+  }
+
+  proof orders_keep_items(tasks)
+  proof unlinked_list_is_workable(tasks)
   if links.is_empty() { return fewest_missed_deadlines(tasks) }
   durations = tasks.map(task => task.duration)
   if not total_fits(durations) { fail :total_duration }
   original = workable_order(tasks.size, links)
   if tasks.size > max_linked_deadlines { fail :list_too_long(tasks.size) }
 
-  order = search_fewest_missed(tasks, links)
+  order = search_fewest_missed(tasks, links, proof_only(original))
   cost = replay_missed(arrange(tasks, order))
   original_cost = replay_missed(arrange(tasks, original))
   finish_times = finish_times_of(durations, order)
   late = late_tasks(tasks, order, finish_times)
+  proof late_tasks_overrun(tasks, order, finish_times)
+  proof late_tasks_are_counted(tasks, order, finish_times, order.size)
   Plan { order, finish_times, late, cost, original_cost, saving: original_cost - cost }
 }
 
-fn search_fewest_missed(tasks: [DueTask], links: [Link]) -> List<Int> {
+fn search_fewest_missed(
+  tasks: [DueTask],
+  links: [Link],
+  workable: ProofOnly<List<Int>>,
+) -> List<Int> {
+  proved require tasks.size <= max_linked_deadlines, total_duration(tasks) <= Int.max_value()
+  proved require is_workable(workable, tasks.size, links)
+  claim is_best_linked_triage(result, tasks, links)
+
   followers = follower_sets(tasks.size, links)
   var fewest: List<Int> = [0], lasts: List<Place?> = [none]
   for set in 1..whole_set(tasks.size) + 1 {
+    invariant fewest.size == set and is_searched(tasks, followers, fewest, lasts)
+    invariant are_lasts(lasts, tasks.size) and every missed in fewest { missed < set }
+
+    proof some_task_can_end(set, workable, followers, links)
     ending = best_ending(tasks, followers, fewest, set) else panic("the links have no circle")
+    proof searching_goes_on(tasks, followers, fewest, lasts, ending)
     fewest.push(ending.missed)
     lasts.push(ending.last)
   }
 
+  proof search_finds_the_best(tasks, links, followers, fewest, lasts)
   unwind(tasks.size, lasts)
 }
 
@@ -40,9 +114,20 @@ data Ending { last: Place, is_late: Bool, missed: Int }
 
 // `fewest` has the fewest deadlines that each smaller set can miss.
 fn best_ending(tasks: [DueTask], followers: [TaskSet], fewest: [Int], set: TaskSet) -> Ending? {
+  proved require followers.size == tasks.size,
+    tasks.size <= max_linked_deadlines,
+    total_duration(tasks) <= Int.max_value()
+  proved require fewest.size == set, every missed in fewest { missed < set }
+  claim is_best_ending(result, tasks, followers, fewest, tasks.size)
+  claim if result is some(best) {
+    best.missed <= set and best.last < tasks.size and has_task(set, best.last)
+  }
+
   now = duration_of(tasks, set)
   var best: Ending? = none
   for last, task in tasks {
+    invariant is_best_ending(best, tasks, followers, fewest, last)
+
     if not can_end(set, last, followers) { continue }
     is_late = now > task.deadline
     ending = Ending { last, is_late, missed: fewest[without_task(set, last)] + Int(is_late) }
@@ -60,8 +145,13 @@ fn ends_better(a: Ending, b: Ending) -> Bool {
 }
 
 fn duration_of(tasks: [DueTask], set: TaskSet) -> Time {
+  proved require tasks.size <= max_linked_deadlines, total_duration(tasks) <= Int.max_value()
+  claim result == time_for(tasks, set)
+
   var total: Time = 0
   for index, task in tasks {
+    invariant total == time_for(tasks[..index], set) and total <= total_duration(tasks[..index])
+
     if includes(set, index) { total += task.duration }
   }
 

@@ -11,19 +11,51 @@ type TaskSet = Int where 0 <= it < 1 << max_linked_deadlines
 
 fn whole_set(size: Size) -> TaskSet {
   require size <= max_linked_deadlines
+  claim every task: Place { has_task(result, task) == (task < size) }
 
   (1 << size) - 1
 }
 
-fn includes(set: TaskSet, task: Place) -> Bool { set & (1 << task) != 0 }
-fn with_task(set: TaskSet, task: Place) -> TaskSet { set | (1 << task) }
-fn without_task(set: TaskSet, task: Place) -> TaskSet { set & ~(1 << task) }
-fn overlap(a: TaskSet, b: TaskSet) -> Bool { a & b != 0 }
+fn includes(set: TaskSet, task: Place) -> Bool {
+  claim result == has_task(set, task)
+
+  set & (1 << task) != 0
+}
+
+fn with_task(set: TaskSet, task: Place) -> TaskSet {
+  claim every other: Place {
+    has_task(result, other) == (other == task or has_task(set, other))
+  }
+
+  set | (1 << task)
+}
+
+fn without_task(set: TaskSet, task: Place) -> TaskSet {
+  claim every other: Place {
+    has_task(result, other) == (other != task and has_task(set, other))
+  }
+
+  claim if has_task(set, task) { result < set }
+
+  set & ~(1 << task)
+}
+
+fn overlap(a: TaskSet, b: TaskSet) -> Bool {
+  claim result == any task in 0..max_linked_deadlines { has_task(a, task) and has_task(b, task) }
+
+  a & b != 0
+}
 
 // Returns the set that waits directly for each task.
 fn follower_sets(size: Size, links: [Link]) -> List<TaskSet> {
+  proved require size <= max_linked_deadlines, are_known(links, size)
+  claim result.size == size and are_follower_sets(result, links)
+
+  proof empty_set_has_no_task()
   var followers = List<TaskSet>.filled(size, 0)
-  for link in links {
+  for at, link in links {
+    invariant followers.size == size and are_follower_sets(followers, links[..at])
+
     followers[link.first] = with_task(followers[link.first], link.second)
   }
 
@@ -32,20 +64,32 @@ fn follower_sets(size: Size, links: [Link]) -> List<TaskSet> {
 
 // True if the task is in the set, and nothing in the set waits for it.
 fn can_end(set: TaskSet, task: Place, followers: [TaskSet]) -> Bool {
+  require task < followers.size
+
   includes(set, task) and not overlap(set, followers[task])
 }
 
 // True if nothing in the set waits for a task outside it.
 fn can_come_first(set: TaskSet, followers: [TaskSet]) -> Bool {
+  require followers.size <= max_linked_deadlines
+
   every task, waiters in followers { includes(set, task) or not overlap(set, waiters) }
 }
 
 // Returns the order of all the tasks, given each set's last task.
 fn unwind(size: Size, lasts: [Place?]) -> List<Int> {
-  var order = List.filled(size, 0), set = whole_set(size)
-  for turn in reverse 0..size {
-    last = lasts[set] else panic("each set that can come first was searched")
-    order[turn] = last
+  proved require size <= max_linked_deadlines,
+    lasts.size == whole_set(size) + 1,
+    are_lasts(lasts, size)
+  claim result == unwound(whole_set(size), lasts) and are_indexes(result, size)
+
+  var order = List<Int>(), set = whole_set(size)
+  while lasts[set] is some(last) {
+    invariant set < lasts.size and are_indexes(order, size)
+    invariant unwound(set, lasts) + order == unwound(whole_set(size), lasts)
+    decreases set
+
+    order.insert(0, last)
     set = without_task(set, last)
   }
 
