@@ -12,58 +12,199 @@ pub data LargeGroup { size: Int, lowest_index: Int }
 // Its members are in the order of their indexes, and its links name them by their places here.
 data Group { members: List<Int>, links: List<Link> }
 
-fn tangled_groups(size: Size, links: [Link]) -> List<Group> fails LinkProblem {
-  leaders = leaders_of(size, links)
-  var waits_for_two = List.filled(size, false)
-  for link in links {
-    if leaders[link.second] != link.first { waits_for_two[link.second] = true }
+pub spec fn is_next_to(index: Int, others: [Int], links: [Link]) -> Bool {
+  any other in others {
+    is_linked(other, index, links) or is_linked(index, other, links)
   }
+}
 
+// True if each of these tasks is here once, links join them all, and none joins them to another.
+pub spec fn is_group(members: [Int], links: [Link]) -> Bool {
+  members.all_distinct(index => index)
+    and (every at in 1..members.size { is_next_to(members[at], members[..at], links) })
+    and every link in links { members.has(link.first) == members.has(link.second) }
+}
+
+pub spec fn has_two_leaders(index: Int, links: [Link]) -> Bool {
+  any a in links {
+    any b in links {
+      a.second == index and b.second == index and a.first != b.first
+    }
+  }
+}
+
+// True if there really is such a group, and it's tangled and has more than 16 tasks.
+pub spec fn is_too_large(group: LargeGroup, links: [Link]) -> Bool {
+  group.size > 16 and any members: List<Int> {
+    is_group(members, links)
+      and members.size == group.size
+      and members[0] == group.lowest_index
+      and (every index in members { group.lowest_index <= index })
+      and any index in members { has_two_leaders(index, links) }
+  }
+}
+
+fn tangled_groups(size: Size, links: [Link]) -> List<Group> fails LinkProblem {
+  proved require are_known(links, size)
+  claim if succeeds { are_searchable(result, size, links) }
+  claim succeeds or (fails :group_too_large(group) and is_too_large(group, links))
+
+  waits_for_two = flag_two_leaders(size, links)
   followers = followers_of(size, links)
-  backward = links.map(link => Link { first: link.second, second: link.first })
-  neighbors = followers_of(size, links + backward)
+  awaited = followers_of(size, links.map(link => Link { first: link.second, second: link.first }))
+  proof both_ways_are_neighbors(followers, awaited, size, links)
+
   var groups = List<Group>(), is_grouped = List.filled(size, false)
   for lowest_index in 0..size {
+    invariant is_grouped.size == size and every index in 0..lowest_index { is_grouped[index] }
+    invariant every link in links { is_grouped[link.first] == is_grouped[link.second] }
+    invariant are_searchable(groups, size, links) and groups.size <= lowest_index
+    invariant every group in groups {
+      every index in group.members { is_grouped.get(index) == true }
+    }
+
     if is_grouped[lowest_index] { continue }
-    members = gather_group(lowest_index, neighbors, edit is_grouped)
+    members = gather_group(lowest_index, followers, awaited, edit is_grouped, proof_only(links))
     if not members.any(index => waits_for_two[index]) { continue }
     if members.size > max_tangled_group {
       fail :group_too_large(LargeGroup { size: members.size, lowest_index })
     }
 
-    groups.push(Group.of(members.sorted(), followers))
+    groups.push(Group.of(members, followers, proof_only(links)))
   }
 
   groups
 }
 
+// Returns whether each task has links from two different tasks.
+fn flag_two_leaders(size: Size, links: [Link]) -> List<Bool> {
+  proved require are_known(links, size)
+  claim result.size == size and every index in 0..size {
+    if result[index] { has_two_leaders(index, links) }
+  }
+
+  leaders = leaders_of(size, links)
+  var flags = List.filled(size, false)
+  for link in links {
+    invariant flags.size == size and every index in 0..size {
+      if flags[index] { has_two_leaders(index, links) }
+    }
+
+    if leaders[link.second] is some(leader) and leader != link.first { flags[link.second] = true }
+  }
+
+  flags
+}
+
 // Returns a task that each task waits for, if any. Of several, it's the one whose link is last.
 fn leaders_of(size: Size, links: [Link]) -> List<Int?> {
+  proved require are_known(links, size)
+  claim result.size == size and every index in 0..size {
+    if result[index] is some(leader) { 0 <= leader < size and is_linked(leader, index, links) }
+  }
+
   var leaders = List<Int?>.filled(size, none)
   for link in links { leaders[link.second] = link.first }
   leaders
 }
 
 // Returns the tasks that are joined to `start`, and marks them.
-fn gather_group(start: Int, neighbors: [List<Int>], edit is_grouped: [Bool]) -> List<Int> {
-  var members = List<Int>(), pending: List<Int> = [start]
-  while pending.pop() is some(index) {
-    if is_grouped[index] { continue }
-    is_grouped[index] = true
-    members.push(index)
-    pending.extend(neighbors[index])
+fn gather_group(
+  start: Int,
+  followers: [List<Int>],
+  awaited: [List<Int>],
+  edit is_grouped: [Bool],
+  links: ProofOnly<List<Link>>,
+) -> List<Int> {
+  proved require are_neighbors(followers, awaited, is_grouped.size, links),
+    is_grouped.get(start) == false
+  proved require every link in links { is_grouped[link.first] == is_grouped[link.second] }
+  claim is_gathered(result, old is_grouped, is_grouped, links)
+  claim is_group(result, links) and result.first() == start
+
+  var members: List<Int> = [start], visited = 0
+  is_grouped[start] = true
+  while visited < members.size {
+    invariant is_gathered(members, old is_grouped, is_grouped, links) and members.first() == start
+    invariant 0 <= visited <= members.size <= is_grouped.size
+    invariant every link in links {
+      if members[..visited].has(link.first) or members[..visited].has(link.second) {
+        members.has(link.first) and members.has(link.second)
+      }
+    }
+
+    decreases is_grouped.size - visited
+
+    index = members[visited]
+    spec before = members
+    gather(followers[index], edit members, edit is_grouped, proof_only(old is_grouped), links)
+    gather(awaited[index], edit members, edit is_grouped, proof_only(old is_grouped), links)
+    prove members[..visited + 1] == before[..visited] + [index]
+    prove every link in links {
+      if link.first == index or link.second == index {
+        members.has(link.first) and members.has(link.second)
+      }
+    }
+
+    visited += 1
   }
 
   members
 }
 
-fn Group.of(take members: List<Int>, followers: [List<Int>]) -> Group {
+fn gather(
+  neighbors: [Int],
+  edit members: List<Int>,
+  edit is_grouped: [Bool],
+  was_grouped: ProofOnly<List<Bool>>,
+  links: ProofOnly<List<Link>>,
+) {
+  proved require is_gathered(members, was_grouped, is_grouped, links),
+    are_indexes(neighbors, is_grouped.size)
+  proved require every index in neighbors { is_next_to(index, members, links) }
+  claim is_gathered(members, was_grouped, is_grouped, links) and members.size <= is_grouped.size
+  claim (old members).is_prefix_of(members) and every index in neighbors { is_grouped[index] }
+  claim every index in old members { members.has(index) }
+
+  for at, index in neighbors {
+    invariant is_gathered(members, was_grouped, is_grouped, links)
+    invariant (old members).is_prefix_of(members)
+      and every each in neighbors[..at] { is_grouped[each] }
+
+    if is_grouped[index] { continue }
+    prove is_next_to(index, members, links)
+    proof distinct_indexes_fill_up(members + [index], is_grouped.size)
+    is_grouped[index] = true
+    members.push(index)
+  }
+
+  proof distinct_indexes_fill_up(members, is_grouped.size)
+}
+
+// Sorting the members keeps the order of the caller's links from changing the plan.
+fn Group.of(found: [Int], followers: [List<Int>], all_links: ProofOnly<List<Link>>) -> Group {
+  proved require is_group(found, all_links), found.size <= max_tangled_group
+  proved require are_indexes(found, followers.size),
+    are_followers(followers, followers.size, all_links)
+  claim is_searchable(result, followers.size, all_links)
+    and every index in result.members { found.has(index) }
+
+  members = found.sorted()
   var links = List<Link>()
   for first, index in members {
+    invariant links.size <= first * max_tangled_group
+      and has_links_up_to(links, members, all_links, first, 0)
+
     for second, other in members {
+      invariant links.size <= first * max_tangled_group + second
+        and has_links_up_to(links, members, all_links, first, second)
+
+      prove followers[index].has(other) == is_linked(index, other, all_links)
       if followers[index].has(other) { links.push(Link { first, second }) }
     }
   }
 
+  proof permutation_has_same_items(members, found)
+  proof permutation_distinct(members, found, index => index)
   Group { members, links }
 }
