@@ -10,7 +10,7 @@ part links/links, links/circle, links/sets, links/lateness, links/missed, links/
 part links/ratios, links/waiting, links/rejection
 part proofs/order, proofs/exchange, proofs/waiting, proofs/lateness, proofs/selections
 part proofs/missed, proofs/ties, proofs/rejection, proofs/links, proofs/linked_lateness
-part proofs/sets, proofs/linked_missed, proofs/groups
+part proofs/sets, proofs/linked_missed, proofs/groups, proofs/ratios
 
 import big { Nat }
 import ./fraction { nat }

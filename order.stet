@@ -86,3 +86,5 @@ fn finish_times_of(durations: [Time], order: [Int]) -> List<Time> {
 
   times
 }
+
+fn best_order_was_beaten() -> never { panic("the original order costs less than the best one") }

@@ -1,7 +1,7 @@
 // What must never happen to a caller. These claims are worded without the goals' cost functions, so
 // that a slip in one of those can't hide.
 
-import ./dofirst { Check, DueTask, WeightedTask }
+import ./dofirst { Check, DueTask, Link, WeightedTask }
 
 // True if this order finishes every task by its deadline.
 spec fn meets_every_deadline(queue: [DueTask]) -> Bool {
@@ -163,4 +163,106 @@ proof fn no_outcome_takes_longer(chain: [Check]) {
     <= chain.sum(check => check.duration) * dofirst.outcomes(chain)
 
   if chain.size > 0 { no_outcome_takes_longer(chain[1..]) }
+}
+
+// True if no task starts until each one that it waits for has finished.
+spec fn nothing_starts_early(
+  times: [dofirst.Time],
+  durations: [dofirst.Time],
+  links: [Link],
+) -> Bool {
+  times.size == durations.size and every link in links {
+    0 <= link.first < times.size
+      and 0 <= link.second < times.size
+      and times[link.first] <= times[link.second] - durations[link.second]
+  }
+}
+
+// By the times that a plan reports, nothing starts before what it waits for has finished.
+pub proof fn no_early_start(
+  weighted: [WeightedTask],
+  due: [DueTask],
+  checks: [Check],
+  links: [Link],
+) {
+  claim if dofirst.least_waiting_with_links(weighted, links) returns plan {
+    nothing_starts_early(plan.finish_times, weighted.map(task => task.duration), links)
+  }
+
+  claim if dofirst.least_lateness_with_links(due, links) returns plan {
+    nothing_starts_early(plan.finish_times, due.map(task => task.duration), links)
+  }
+
+  claim if dofirst.fewest_missed_deadlines_with_links(due, links) returns plan {
+    nothing_starts_early(plan.finish_times, due.map(task => task.duration), links)
+  }
+
+  claim if dofirst.cheapest_rejection_with_links(checks, links) returns plan {
+    nothing_starts_early(plan.finish_times, checks.map(check => check.duration), links)
+  }
+
+  if dofirst.least_waiting_with_links(weighted, links) returns plan {
+    kept_links_delay_starts(
+      plan.order,
+      plan.finish_times,
+      weighted.map(task => task.duration),
+      links,
+    )
+  }
+
+  if dofirst.least_lateness_with_links(due, links) returns plan {
+    kept_links_delay_starts(plan.order, plan.finish_times, due.map(task => task.duration), links)
+  }
+
+  if dofirst.fewest_missed_deadlines_with_links(due, links) returns plan {
+    kept_links_delay_starts(plan.order, plan.finish_times, due.map(task => task.duration), links)
+  }
+
+  if dofirst.cheapest_rejection_with_links(checks, links) returns plan {
+    kept_links_delay_starts(
+      plan.order,
+      plan.finish_times,
+      checks.map(check => check.duration),
+      links,
+    )
+  }
+}
+
+proof fn kept_links_delay_starts(
+  order: [Int],
+  times: [dofirst.Time],
+  durations: [dofirst.Time],
+  links: [Link],
+) {
+  require dofirst.is_workable(order, durations.size, links),
+    dofirst.are_finish_times(times, durations, order)
+  claim nothing_starts_early(times, durations, links)
+
+  queue = dofirst.arranged(durations, order)
+  prove every link in links {
+    times[link.first] <= times[link.second] - durations[link.second]
+  } by {
+    all = range_list(0, durations.size)
+    permutation_has_same_items(order, all)
+    prove all[link.first] == link.first and all[link.second] == link.second
+    prove order.has(link.first) and order.has(link.second)
+    if order.find_where(index => index == link.first) is some(first)
+        and order.find_where(index => index == link.second) is some(second) {
+      prove first < second
+      prove queue[..=first].sum() <= queue[..second].sum()
+    }
+  }
+}
+
+// No deadline is missed if some order that keeps the links would have met them all.
+pub proof fn no_needless_miss_with_links(tasks: [DueTask], links: [Link], other: [Int]) {
+  require dofirst.is_workable(other, tasks.size, links)
+  require meets_every_deadline(dofirst.arranged(tasks, other))
+  claim if dofirst.fewest_missed_deadlines_with_links(tasks, links) returns plan {
+    plan.late.is_empty()
+  }
+
+  claim if dofirst.least_lateness_with_links(tasks, links) returns plan { plan.late.is_empty() }
+
+  meeting_deadlines_is_free(dofirst.arranged(tasks, other))
 }

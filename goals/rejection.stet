@@ -103,7 +103,7 @@ fn plan_checks(
   proved require durations.sum() <= Int.max_value()
 
   best = replay_checks(arrange(checks, order))
-  saved = original.time_spent.checked_sub(best.time_spent) else panic("no order beats the best one")
+  saved = original.time_spent.checked_sub(best.time_spent) else best_order_was_beaten()
   faces = checks.map(check => fraction.Factor(check.rejects.out_of))
   proof outcomes_multiply_faces(checks, faces)
 
@@ -144,7 +144,8 @@ fn wide_product(a: Int, b: Int, c: Int) -> (i128, i128) {
 }
 
 // A chain's outcomes, how many of them pass every check, and the time spent over all of them.
-data Tally { outcomes: Nat, passes: Nat, time_spent: Nat }
+type Tally { outcomes: Nat, passes: Nat, time_spent: Nat }
+  claim @passes.value() <= @outcomes.value()
 
 // The numbers grow with each check, so taking the checks one at a time would take quadratic time.
 // Halving the chain leaves only a few products of large numbers.

@@ -30,6 +30,13 @@ pub fn least_lateness_with_links(tasks: [DueTask], links: [Link]) -> Plan<i128>
     }
   }
 
+  // No task is later than the cost says.
+  claim if succeeds {
+    every index in result.order {
+      result.finish_times[index] - tasks[index].deadline <= result.cost
+    }
+  }
+
   // No other order that keeps the links does better.
   claim if succeeds { result.saving >= 0 }
   claim every other: List<Int> {
@@ -50,6 +57,7 @@ pub fn least_lateness_with_links(tasks: [DueTask], links: [Link]) -> Plan<i128>
   original_cost = replay_lateness(arrange(tasks, original))
   finish_times = finish_times_of(durations, order)
   late = late_tasks(tasks, order, finish_times)
+  proof worst_covers_finish_times(tasks, order, finish_times)
   Plan { order, finish_times, late, cost, original_cost, saving: original_cost - cost }
 }
 

@@ -6,12 +6,48 @@ part of dofirst
 // more than `max_tangled_group` checks if one of them has links from two different checks.
 pub fn cheapest_rejection_with_links(checks: [Check], links: [Link]) -> Plan<Fraction>
     fails TooLarge | LinkProblem {
+  // A list is only refused for the first of its problems.
+  claim never panics except ["deep recursion", best_order_was_beaten]
+  claim terminates
+  claim (fails :total_duration) == (checks.sum(check => check.duration) > Int.max_value())
+  claim succeeds or fails :total_duration | :unknown_index(_) | :circle(_) | :group_too_large(_)
+  claim if fails LinkProblem(problem) { is_first_problem(problem, checks.size, links) }
+  claim if fails :group_too_large(group) { is_too_large(group, links) }
+
+  // Every check appears once, every link is kept, and the times and costs are those of a replay.
+  // That no other order does better is only tested.
+  claim if succeeds {
+    is_workable(result.order, checks.size, links)
+      and are_finish_times(result.finish_times, checks.map(check => check.duration), result.order)
+      and result.late.is_empty()
+  }
+
+  claim if succeeds {
+    chain = arranged(checks, result.order)
+    outcomes(chain) == outcomes(checks)
+      and result.cost.equals(time_spent(chain), outcomes(chain))
+      and any original: List<Int> {
+        is_made_workable(original, checks.size, links) and {
+          listed = arranged(checks, original)
+          result.original_cost.equals(time_spent(listed), outcomes(listed))
+            and result.saving.equals(time_spent(listed) - time_spent(chain), outcomes(listed))
+        }
+      }
+  }
+
+  proof unlinked_list_is_workable(checks)
   if links.is_empty() { return cheapest_rejection(checks) }
   durations = checks.map(check => check.duration)
   if not total_fits(durations) { fail :total_duration }
   original = workable_order(checks.size, links)
 
-  order = best_by_ratio(checks.map(check => replay_checks([check])), links)
+  order = best_by_ratio(checks.map(check => replay_checks([check])), links, proof_only(original))
+  proof {
+    orders_keep_items(checks)
+    outcomes_ignore_order(arranged(checks, order), checks)
+    outcomes_ignore_order(arranged(checks, original), checks)
+  }
+
   plan_checks(checks, durations, order, replay_checks(arrange(checks, original)))
 }
 

@@ -6,21 +6,57 @@ part of dofirst
 // than `max_tangled_group` tasks if one of them has links from two different tasks.
 pub fn least_waiting_with_links(tasks: [WeightedTask], links: [Link]) -> Plan<i128>
     fails TooLarge | LinkProblem {
+  // A list is only refused for the first of its problems.
+  spec is_too_long = tasks.sum(task => task.duration) > Int.max_value()
+  claim never panics except [subtotal, best_order_was_beaten]
+  claim terminates
+  claim (fails :total_duration) == is_too_long
+  claim (fails :total_importance)
+    == (not is_too_long and tasks.sum(task => task.importance) > Int.max_value())
+  claim if fails LinkProblem(problem) {
+    is_first_problem(problem, tasks.size, links) and problem is not :list_too_long(_)
+  }
+
+  claim if fails :group_too_large(group) { is_too_large(group, links) }
+
+  // Every task appears once, every link is kept, and the times and costs are those of a replay.
+  claim if succeeds {
+    is_workable(result.order, tasks.size, links)
+      and are_finish_times(result.finish_times, tasks.map(task => task.duration), result.order)
+      and result.late.is_empty()
+      and result.cost == waiting(arranged(tasks, result.order))
+      and result.saving == result.original_cost - result.cost
+  }
+
+  claim if succeeds {
+    any original: List<Int> {
+      is_made_workable(original, tasks.size, links)
+        and result.original_cost == waiting(arranged(tasks, original))
+    }
+  }
+
+  // This is checked on every call. That no other order does better is only tested.
+  claim if succeeds { result.saving >= 0 }
+
+  proof orders_keep_items(tasks)
+  proof unlinked_list_is_workable(tasks)
   if links.is_empty() { return least_waiting(tasks) }
   durations = tasks.map(task => task.duration)
   if not total_fits(durations) { fail :total_duration }
   if not total_fits(tasks.map(task => task.importance)) { fail :total_importance }
   original = workable_order(tasks.size, links)
 
-  order = best_by_ratio(tasks.map(task => WeightedRun.of(task)), links)
+  order = best_by_ratio(tasks.map(task => WeightedRun.of(task)), links, proof_only(original))
   cost = replay_waiting(arrange(tasks, order))
   original_cost = replay_waiting(arrange(tasks, original))
+  if cost > original_cost { best_order_was_beaten() }
   finish_times = finish_times_of(durations, order)
   Plan { order, finish_times, late: [], cost, original_cost, saving: original_cost - cost }
 }
 
 // A run's total duration and importance, and its waiting if it starts at time 0.
-data WeightedRun { total: WeightedTask, waiting: i128 }
+type WeightedRun { total: WeightedTask, waiting: i128 }
+  claim 0 <= @waiting <= @total.duration * @total.importance
 
 fn WeightedRun.of(task: WeightedTask) -> WeightedRun {
   WeightedRun { total: task, waiting: i128(task.duration) * task.importance }

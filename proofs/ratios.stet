@@ -1,0 +1,184 @@
+// Why `best_by_ratio` has every task once and keeps every link. That its order is best is only
+// tested.
+
+part of dofirst
+
+spec fn have_heads<R: Run>(blocks: [Block<R>], size: Int) -> Bool {
+  every block in blocks { 0 <= block.head < size }
+}
+
+proof fn the_rest_can_come_first(set: TaskSet, last: Place, followers: [TaskSet]) {
+  require last < followers.size <= max_linked_deadlines
+  require can_come_first(set, followers), can_end(set, last, followers)
+  claim can_come_first(without_task(set, last), followers)
+}
+
+spec fn ends_each_set(lasts: [Place?], followers: [TaskSet]) -> Bool {
+  followers.size <= max_linked_deadlines and every set: TaskSet {
+    if 0 < set < lasts.size and can_come_first(set, followers) {
+      lasts[set] is some(last) and last < followers.size and can_end(set, last, followers)
+    }
+  }
+}
+
+proof fn unwound_order_keeps_links(
+  set: TaskSet,
+  lasts: [Place?],
+  followers: [TaskSet],
+  links: [Link],
+) {
+  require are_follower_sets(followers, links), ends_each_set(lasts, followers)
+  require set < lasts.size, can_come_first(set, followers)
+  decreases set
+  claim lists_set(unwound(set, lasts), set, followers.size)
+    and keeps_links(unwound(set, lasts), links)
+
+  empty_set_has_no_task()
+  if set > 0 and lasts[set] is some(last) {
+    rest = without_task(set, last)
+    the_rest_can_come_first(set, last, followers)
+    unwound_order_keeps_links(rest, lasts, followers, links)
+    ending_keeps_links(unwound(rest, lasts), last, set, followers, links)
+  }
+}
+
+// The members' places in their group, in the order that they're done.
+spec fn places_in(members: [Int], order: [Int]) -> [Int] {
+  last = order.last() else return []
+  front = places_in(members, order[..order.size - 1])
+  if members.has(last) { front + [place_of(last, members)] } else { front }
+}
+
+proof fn places_keep_links(group: Group, order: [Int], size: Int, links: [Link]) {
+  require is_searchable(group, size, links), keeps_links(order, links)
+  decreases order.size
+
+  spec places = places_in(group.members, order)
+  claim are_indexes(places, group.members.size)
+  claim every place, index in group.members { places.count_of(place) == order.count_of(index) }
+  claim every place in places { order.has(group.members[place]) }
+  claim keeps_links(places, group.links)
+
+  if order.size > 0 {
+    places_keep_links(group, order[..order.size - 1], size, links)
+  }
+}
+
+proof fn group_is_workable(group: Group, order: [Int], size: Int, links: [Link]) {
+  require is_searchable(group, size, links), is_workable(order, size, links)
+  claim is_workable(places_in(group.members, order), group.members.size, group.links)
+
+  places_keep_links(group, order, size, links)
+  each_once_is_an_order(order, size)
+  each_once_is_an_order(places_in(group.members, order), group.members.size)
+}
+
+proof fn places_give_a_chain(group: Group, places: [Int], size: Int, links: [Link]) {
+  require is_searchable(group, size, links), is_workable(places, group.members.size, group.links)
+
+  spec chain = arranged(group.members, places)
+  claim are_indexes(chain, size)
+    and has_no_repeats(chain)
+    and stands_apart(chain, links)
+    and keeps_links(chain, links)
+
+  order_has_no_repeats(places, group.members.size)
+  arranging_keeps_items(group.members, places)
+  permutation_has_same_items(chain, group.members)
+}
+
+// True if each link leads to a greater height, which rules out a circle.
+spec fn all_rise(links: [Link], heights: [Int]) -> Bool {
+  are_known(links, heights.size)
+    and every link in links { heights[link.first] < heights[link.second] }
+}
+
+spec fn turns_in(order: [Int]) -> [Int] {
+  range_list(0, order.size).map(index => place_of(index, order))
+}
+
+proof fn linked_task_comes_first(link: Link, order: [Int], links: [Link]) {
+  require keeps_links(order, links)
+  claim if links.has(link) and order.has(link.first) and order.has(link.second) {
+    place_of(link.first, order) < place_of(link.second, order)
+  }
+}
+
+proof fn turns_rise(order: [Int], size: Int, links: [Link]) {
+  require is_workable(order, size, links)
+  claim all_rise(links, turns_in(order))
+
+  order_has_every_index(order, size)
+  prove every link in links { place_of(link.first, order) < place_of(link.second, order) } by {
+    linked_task_comes_first(link, order, links)
+  }
+}
+
+spec fn along_chain(heights: [Int], chain: [Int]) -> [Int] {
+  range_list(0, heights.size)
+    .map(index => if chain.has(index) { place_of(index, chain) } else { heights[index] })
+}
+
+spec fn are_chain_links(links: [Link], chain: [Int]) -> Bool {
+  links.size == max(chain.size - 1, 0)
+    and every at, link in links { link.first == chain[at] and link.second == chain[at + 1] }
+}
+
+spec fn adds_no_link_to(members: [Int], chained: [Link], links: [Link]) -> Bool {
+  every link in chained {
+    links.has(link) or not (members.has(link.first) or members.has(link.second))
+  }
+}
+
+proof fn chaining_makes_no_circle(
+  chain: [Int],
+  added: [Link],
+  chained: [Link],
+  links: [Link],
+  heights: [Int],
+) {
+  require are_indexes(chain, heights.size), has_no_repeats(chain), are_chain_links(added, chain)
+  require stands_apart(chain, links), keeps_links(chain, links)
+  require all_rise(chained, heights), adds_no_link_to(chain, chained, links)
+
+  spec after = along_chain(heights, chain)
+  claim all_rise(chained + added, after)
+
+  prove every link in chained { after[link.first] < after[link.second] } by {
+    linked_task_comes_first(link, chain, links)
+  }
+
+  prove every turn, index in chain { after[index] == turn }
+}
+
+proof fn rising_links_have_no_circle(links: [Link], heights: [Int]) {
+  require all_rise(links, heights)
+  claim every tasks: List<Int> { not is_circle(tasks, links) } by {
+    if is_circle(tasks, links) { circle_would_rise(tasks, tasks.size - 1, links, heights) }
+  }
+}
+
+proof fn circle_would_rise(tasks: [Int], at: Int, links: [Link], heights: [Int]) {
+  require all_rise(links, heights), 0 <= at < tasks.size
+  require every each in 1..tasks.size { is_linked(tasks[each - 1], tasks[each], links) }
+  decreases at
+  claim (heights.get(tasks[0]) else 0) <= (heights.get(tasks[at]) else 0)
+
+  if at > 0 { circle_would_rise(tasks, at - 1, links, heights) }
+}
+
+// Otherwise the first task of the workable order that was left out would be ready.
+proof fn ready_tasks_run_to_the_end(order: [Int], workable: [Int], size: Int, links: [Link]) {
+  require is_workable(workable, size, links), takes_ready_tasks(order, size, links)
+  require every index in 0..size { not is_ready(index, order, links) }
+  claim is_workable(order, size, links)
+
+  ready_tasks_keep_links(order, size, links)
+  order_has_every_index(workable, size)
+  if workable.find_where(index => not order.has(index)) is some(turn) {
+    prove every link in links { workable.has(link.first) }
+    prove is_ready(workable[turn], order, links)
+  }
+
+  if order.size < size { short_list_misses_an_index(order, size) }
+}
