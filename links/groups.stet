@@ -44,9 +44,25 @@ pub spec fn is_too_large(group: LargeGroup, links: [Link]) -> Bool {
   }
 }
 
+// True if each task with links from two others is in a group of at most 16.
+pub spec fn are_groups_plannable(size: Int, links: [Link]) -> Bool {
+  every index in 0..size {
+    if has_two_leaders(index, links) { is_in_small_group(index, links) }
+  }
+}
+
+pub spec fn is_in_small_group(index: Int, links: [Link]) -> Bool {
+  any members: List<Int> {
+    is_group(members, links) and members.has(index) and members.size <= 16
+  }
+}
+
 fn tangled_groups(size: Size, links: [Link]) -> List<Group> fails LinkProblem {
   proved require are_known(links, size)
-  claim if succeeds { are_searchable(result, size, links) }
+  claim if succeeds {
+    are_searchable(result, size, links) and are_groups_plannable(size, links)
+  }
+
   claim succeeds or (fails :group_too_large(group) and is_too_large(group, links))
 
   waits_for_two = flag_two_leaders(size, links)
@@ -58,6 +74,10 @@ fn tangled_groups(size: Size, links: [Link]) -> List<Group> fails LinkProblem {
   for lowest_index in 0..size {
     invariant is_grouped.size == size and every index in 0..lowest_index { is_grouped[index] }
     invariant every link in links { is_grouped[link.first] == is_grouped[link.second] }
+    invariant every index in 0..size {
+      if is_grouped[index] and waits_for_two[index] { is_in_small_group(index, links) }
+    }
+
     invariant are_searchable(groups, size, links) and groups.size <= lowest_index
     invariant every group in groups {
       every index in group.members { is_grouped.get(index) == true }
@@ -79,18 +99,19 @@ fn tangled_groups(size: Size, links: [Link]) -> List<Group> fails LinkProblem {
 // Returns whether each task has links from two different tasks.
 fn flag_two_leaders(size: Size, links: [Link]) -> List<Bool> {
   proved require are_known(links, size)
-  claim result.size == size and every index in 0..size {
-    if result[index] { has_two_leaders(index, links) }
-  }
+  claim result.size == size
+    and every index in 0..size { result[index] == has_two_leaders(index, links) }
 
   leaders = leaders_of(size, links)
   var flags = List.filled(size, false)
-  for link in links {
+  for at, link in links {
     invariant flags.size == size and every index in 0..size {
       if flags[index] { has_two_leaders(index, links) }
     }
 
-    if leaders[link.second] is some(leader) and leader != link.first { flags[link.second] = true }
+    invariant every done in links[..at] { flags[done.second] or leaders[done.second] == done.first }
+
+    if leaders[link.second] != link.first { flags[link.second] = true }
   }
 
   flags
@@ -102,6 +123,8 @@ fn leaders_of(size: Size, links: [Link]) -> List<Int?> {
   claim result.size == size and every index in 0..size {
     if result[index] is some(leader) { 0 <= leader < size and is_linked(leader, index, links) }
   }
+
+  claim every link in links { result[link.second] is not none }
 
   var leaders = List<Int?>.filled(size, none)
   for link in links { leaders[link.second] = link.first }

@@ -45,6 +45,9 @@ pub fn least_lateness_with_links(tasks: [DueTask], links: [Link]) -> Plan<i128>
     }
   }
 
+  // An empty list of links changes nothing.
+  claim if succeeds and links.is_empty() { result == least_lateness(tasks) }
+
   proof orders_keep_items(tasks)
   proof unlinked_list_is_workable(tasks)
   if links.is_empty() { return least_lateness(tasks) }

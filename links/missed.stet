@@ -65,6 +65,9 @@ pub fn fewest_missed_deadlines_with_links(tasks: [DueTask], links: [Link]) -> Pl
     }
   }
 
+  // An empty list of links changes nothing.
+  claim if succeeds and links.is_empty() { result == fewest_missed_deadlines(tasks) }
+
   proof orders_keep_items(tasks)
   proof unlinked_list_is_workable(tasks)
   if links.is_empty() { return fewest_missed_deadlines(tasks) }

@@ -23,7 +23,10 @@ trait Run: Owned + Copy {
 fn best_by_ratio<R: Run>(tasks: [R], links: [Link], original: ProofOnly<List<Int>>) -> List<Int>
     fails LinkProblem {
   proved require is_workable(original, tasks.size, links)
-  claim if succeeds { is_workable(result, tasks.size, links) }
+  claim if succeeds {
+    is_workable(result, tasks.size, links) and are_groups_plannable(tasks.size, links)
+  }
+
   claim succeeds or (fails :group_too_large(group) and is_too_large(group, links))
 
   groups = tangled_groups(tasks.size, links)

@@ -13,6 +13,7 @@ pub fn cheapest_rejection_with_links(checks: [Check], links: [Link]) -> Plan<Fra
   claim succeeds or fails :total_duration | :unknown_index(_) | :circle(_) | :group_too_large(_)
   claim if fails LinkProblem(problem) { is_first_problem(problem, checks.size, links) }
   claim if fails :group_too_large(group) { is_too_large(group, links) }
+  claim if succeeds { are_groups_plannable(checks.size, links) }
 
   // Every check appears once, every link is kept, and the times and costs are those of a replay.
   // That no other order does better is only tested.
@@ -34,6 +35,9 @@ pub fn cheapest_rejection_with_links(checks: [Check], links: [Link]) -> Plan<Fra
         }
       }
   }
+
+  // An empty list of links changes nothing.
+  claim if succeeds and links.is_empty() { result == cheapest_rejection(checks) }
 
   proof unlinked_list_is_workable(checks)
   if links.is_empty() { return cheapest_rejection(checks) }

@@ -18,6 +18,7 @@ pub fn least_waiting_with_links(tasks: [WeightedTask], links: [Link]) -> Plan<i1
   }
 
   claim if fails :group_too_large(group) { is_too_large(group, links) }
+  claim if succeeds { are_groups_plannable(tasks.size, links) }
 
   // Every task appears once, every link is kept, and the times and costs are those of a replay.
   claim if succeeds {
@@ -37,6 +38,9 @@ pub fn least_waiting_with_links(tasks: [WeightedTask], links: [Link]) -> Plan<i1
 
   // This is checked on every call. That no other order does better is only tested.
   claim if succeeds { result.saving >= 0 }
+
+  // An empty list of links changes nothing.
+  claim if succeeds and links.is_empty() { result == least_waiting(tasks) }
 
   proof orders_keep_items(tasks)
   proof unlinked_list_is_workable(tasks)
