@@ -76,6 +76,20 @@ pub fn random_groups(edit rng: random.Rng, size: Int) -> List<Link> {
   scrambled(edit rng, size, pairs)
 }
 
+// Returns links that make one group of all but two of the tasks. It's narrow enough for
+// `least_cost`, since each link only reaches back a little way. With one link to each task, it's a
+// tree.
+pub fn narrow_group(edit rng: random.Rng, size: Int, links_each: Int) -> List<Link> {
+  var pairs = List<(Int, Int)>()
+  for second in 1..size - 2 {
+    for _ in 0..links_each {
+      pairs.push((max(second - 1 - rng.below(links_each + 1), 0), second))
+    }
+  }
+
+  scrambled(edit rng, size, pairs)
+}
+
 pub fn is_workable(order: [Int], size: Int, links: [Link]) -> Bool {
   order.size == size
     and every turn, index in order { ready_after(order[..turn], size, links).has(index) }
@@ -83,11 +97,11 @@ pub fn is_workable(order: [Int], size: Int, links: [Link]) -> Bool {
 
 // Returns the least cost of any order that keeps the links, for lists that have too many orders to
 // try. It knows nothing of groups or ratios. `step` is what a task adds after a set of others.
-pub fn least_cost(size: Int, links: [Link], step: fn([Int], Int) -> Int) -> Int {
-  var costs = Map<List<Int>, Int>()
+pub fn least_cost(size: Int, links: [Link], step: fn([Int], Int) -> i128) -> i128 {
+  var costs = Map<List<Int>, i128>()
   costs[[]] = 0
   for _ in 0..size {
-    var longer = Map<List<Int>, Int>()
+    var longer = Map<List<Int>, i128>()
     for done, cost in costs {
       for next in ready_after(done, size, links) {
         total = cost + step(done, next)

@@ -47,8 +47,8 @@ fn random_checks(edit rng: random.Rng, size: Int) -> List<Check> {
 }
 
 // Of all the ways in which the dice can fall, how many pass these checks.
-fn rolls_passing(checks: [Check], done: [Int]) -> Int {
-  var rolls = 1
+fn rolls_passing(checks: [Check], done: [Int]) -> i128 {
+  var rolls: i128 = 1
   for index, each in checks {
     rolls *= each.rejects.out_of - if done.has(index) { each.rejects.times } else { 0 }
   }
@@ -56,8 +56,8 @@ fn rolls_passing(checks: [Check], done: [Int]) -> Int {
   rolls
 }
 
-fn time_over_all_rolls(checks: [Check], order: [Int]) -> Int {
-  var total = 0
+fn time_over_all_rolls(checks: [Check], order: [Int]) -> i128 {
+  var total: i128 = 0
   for turn, index in order {
     total += checks[index].duration * rolls_passing(checks, order[..turn])
   }
@@ -65,9 +65,11 @@ fn time_over_all_rolls(checks: [Check], order: [Int]) -> Int {
   total
 }
 
-fn is_average(fraction: Fraction, total: Int, checks: [Check]) -> Bool {
-  fraction.numerator.mul(Nat.from_u64(u64(rolls_passing(checks, []))))
-    == fraction.denominator.mul(Nat.from_u64(u64(total)))
+fn to_nat(number: i128) -> Nat { Nat.parse_decimal("{number}") else panic("it's negative") }
+
+fn is_average(fraction: Fraction, total: i128, checks: [Check]) -> Bool {
+  fraction.numerator.mul(to_nat(rolls_passing(checks, [])))
+    == fraction.denominator.mul(to_nat(total))
 }
 
 test "agrees with a search of every order that keeps the links" (seed: u64) {
@@ -89,18 +91,29 @@ test "agrees with a search of every order that keeps the links" (seed: u64) {
   }
 }
 
+fn expect_least_cost(edit rng: random.Rng, size: Int, links: [Link]) {
+  checks = random_checks(edit rng, size)
+  plan = cheapest_rejection_with_links(checks, links)
+  least = linked_model.least_cost(size, links, (done, next) => {
+    checks[next].duration * rolls_passing(checks, done)
+  })
+
+  expect linked_model.is_workable(plan.order, size, links)
+  expect time_over_all_rolls(checks, plan.order) == least and is_average(plan.cost, least, checks)
+  expect cheapest_rejection_with_links(checks, linked_model.restated(edit rng, links)) == plan
+}
+
 test "agrees with a search of every set, on longer lists that have several groups" (seed: u64) {
   var rng = random.new(seed)
   for size in 8..=13 {
-    checks = random_checks(edit rng, size)
     links = linked_model.random_groups(edit rng, size)
-    plan = cheapest_rejection_with_links(checks, links)
-    least = linked_model.least_cost(size, links, (done, next) => {
-      checks[next].duration * rolls_passing(checks, done)
-    })
-
-    expect linked_model.is_workable(plan.order, size, links)
-    expect time_over_all_rolls(checks, plan.order) == least and is_average(plan.cost, least, checks)
-    expect cheapest_rejection_with_links(checks, linked_model.restated(edit rng, links)) == plan
+    expect_least_cost(edit rng, size, links)
   }
+}
+
+test "agrees with a search of every set, for a tangled group of 16 and a tree of 22" {
+  var rng = random.new(u64(each(0..12)))
+  (size, links_each) = each((18, 2), (24, 1))
+  links = linked_model.narrow_group(edit rng, size, links_each)
+  expect_least_cost(edit rng, size, links)
 }

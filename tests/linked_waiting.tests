@@ -83,18 +83,29 @@ test "agrees with a search of every order that keeps the links" (seed: u64) {
   }
 }
 
+fn expect_least_cost(edit rng: random.Rng, size: Int, links: [Link]) {
+  tasks = random_tasks(edit rng, size)
+  plan = least_waiting_with_links(tasks, links)
+  least = linked_model.least_cost(size, links, (done, next) => {
+    tasks[next].importance * (done + [next]).sum(index => tasks[index].duration)
+  })
+
+  expect linked_model.is_workable(plan.order, size, links)
+  expect plan.cost == least and plan.cost == cost_of(tasks, plan.order)
+  expect least_waiting_with_links(tasks, linked_model.restated(edit rng, links)) == plan
+}
+
 test "agrees with a search of every set, on longer lists that have several groups" (seed: u64) {
   var rng = random.new(seed)
   for size in 8..=13 {
-    tasks = random_tasks(edit rng, size)
     links = linked_model.random_groups(edit rng, size)
-    plan = least_waiting_with_links(tasks, links)
-    least = linked_model.least_cost(size, links, (done, next) => {
-      tasks[next].importance * (done + [next]).sum(index => tasks[index].duration)
-    })
-
-    expect linked_model.is_workable(plan.order, size, links)
-    expect plan.cost == least and plan.cost == cost_of(tasks, plan.order)
-    expect least_waiting_with_links(tasks, linked_model.restated(edit rng, links)) == plan
+    expect_least_cost(edit rng, size, links)
   }
+}
+
+test "agrees with a search of every set, for a tangled group of 16 and a tree of 22" {
+  var rng = random.new(u64(each(0..12)))
+  (size, links_each) = each((18, 2), (24, 1))
+  links = linked_model.narrow_group(edit rng, size, links_each)
+  expect_least_cost(edit rng, size, links)
 }
