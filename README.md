@@ -48,7 +48,7 @@ Missed: 1, down from 2
 |-|-|
 | `order` | Each task's index in your list, in the order to do them |
 | `finish_times` | When each task finishes, by its index. For a check, that's if all those before it pass |
-| `late` | The indexes of the tasks that miss their deadlines. `fewest_missed_deadlines` puts these last in `order` |
+| `late` | The indexes of the tasks that miss their deadlines. `fewest_missed_deadlines` puts these last in `order`, unless links prevent it |
 | `cost`, `original_cost` | What the new order costs, and what yours did |
 | `saving` | The difference between them |
 
@@ -56,7 +56,64 @@ A cost is an `i128`, except that an expected time is an exact `Fraction`. That p
 
 A million tasks take about half a second. Checks take longer, since an exact fraction grows by the digits of each `out_of`. With chances in thousandths, 100,000 take about half a second, and a million about 8 seconds. Chances as fine as a float's take about four times as long.
 
-## What's proved
+## When one task waits for another
+Each goal has a second function, whose name ends in `_with_links`. It also takes a list of links, and finds the best order that keeps them all.
+
+```stet
+import local/dofirst { Chance, Check, Link }
+
+fn main() {
+  names = ["Lint", "Build", "Slow tests", "Quick tests"]
+  checks = [
+    Check { duration: 4, rejects: Chance { times: 1, out_of: 10 } },
+    Check { duration: 10, rejects: Chance { times: 0, out_of: 1 } },
+    Check { duration: 6, rejects: Chance { times: 1, out_of: 4 } },
+    Check { duration: 2, rejects: Chance { times: 1, out_of: 2 } },
+  ]
+
+  // Both kinds of test wait for the build.
+  links = [Link { first: 1, second: 2 }, Link { first: 1, second: 3 }]
+  plan = dofirst.cheapest_rejection_with_links(checks, links)
+
+  for index in plan.order { Console.print("{names[index]}: done at {plan.finish_times[index]}") }
+  Console.print("Expected time: {plan.cost}, down from {plan.original_cost}")
+}
+```
+```text
+Build: done at 10
+Quick tests: done at 12
+Slow tests: done at 18
+Lint: done at 22
+Expected time: 33/2, down from 79/4
+```
+
+- A link names two tasks by index. `first` comes before `second`, even if they take no time, and others may come between them.
+- Links may point either way in your list. Repeating or reordering them changes no plan.
+- `original_cost` is that of your order made workable: again and again, do the first listed task that isn't done and is waiting for nothing.
+- For fewest missed deadlines, a late task comes early if an on-time task waits for it, directly or through others. All other late tasks come after the on-time ones.
+- Of equally good orders you may get any, but always the same one for the same input.
+- An empty list of links gives the same plan as the function without links, at any length.
+
+| Function | What it plans |
+|-|-|
+| `least_lateness_with_links` | Any links, on a list of any length |
+| `least_waiting_with_links`, `cheapest_rejection_with_links` | Any number of groups and unlinked tasks. A group of up to 16 (`max_tangled_group`) may have any shape. A larger one is accepted if none of its tasks has links from two different tasks |
+| `fewest_missed_deadlines_with_links` | Any links, on a list of up to 20 tasks (`max_linked_deadlines`) |
+
+A group is the tasks that are joined by links, in either direction, directly or through others.
+
+A call fails with `TooLarge` as above, or else with the first `LinkProblem` that applies. Each prints as plain words.
+
+| `LinkProblem` | What it holds |
+|-|-|
+| `:unknown_index(index)` | The first index in your links that isn't in the list |
+| `:circle(tasks)` | The tasks of one circle, each once, following the links from its lowest index. A task that's linked to itself is a circle |
+| `:list_too_long(size)` | The size of a list that's over the limit of 20 |
+| `:group_too_large(group)` | The `size` and `lowest_index` of a group that's over the limit of 16. Of several, it's the one with the lowest index |
+
+As one chain, as one task that the rest wait for, or as jobs of four steps, 100,000 tasks or 10,000 checks in thousandths usually take about a tenth of a second. A chain of checks can take longer, as its exact ratios grow: the slowest 10,000 that have been tried take 2 seconds, and 100,000 random ones took 20. A list of 20 deadlines takes 0.2 seconds. A group of 16 takes up to about 5 ms, or 25 ms for checks, so thousands of such groups add up.
+
+## What's proved without links
 For each of the four goals, and every list:
 - No other order of the same tasks has a lower cost, so the saving is never negative.
 - Every task is in the order exactly once, including the late ones.
@@ -86,3 +143,28 @@ The claims are at the top of those functions in goals/, under `Fraction` in frac
 - How fractions print and convert to floats, and that neither panics.
 - That the time grows little faster than the list, by test/growth.stet.
 - How a `TooLarge` prints, and which numbers `Time.of` and `Importance.of` accept.
+
+## What's proved with links
+For each of the four goals, every list and any links:
+- No task comes before one that it has to wait for, or starts before that one's reported finishing time.
+- Every task is in the order exactly once.
+- The finishing times, the late tasks, both costs and the saving are exactly those of a replay, and the original cost is that of your order made workable.
+- An empty list of links gives the same plan as the function without links.
+- A call always ends. It fails just when one of the refusals applies, and gives the first kind that does. The index, circle, list size or group that it names really has that problem.
+
+For least lateness and fewest missed deadlines:
+- No other order that keeps the links has a lower cost, so the saving is never negative. No task is late if such an order would meet every deadline.
+- A call never panics.
+
+For fewest missed deadlines, the cost is the number of late tasks. A late task only comes before an on-time one if that one, or a task between them, waits for it.
+
+The claims are at the top of the four functions in links/, and in proved.stet. They stop where those without links do.
+
+**Checked on every call:** For least waiting and cheapest rejection, that the saving isn't negative, and for least waiting, that the totals of a part of the list fit in an Int. Only a bug could fail those checks, which would panic. It's proved that nothing else in those calls does.
+
+**Only tested:**
+- **That no other order does better, for least waiting and cheapest rejection.** They search each group that isn't a tree, and then use Horn's rule for trees (links/ratios.stet). They're compared with every order of up to 7 tasks, and with a separate exact search on lists of up to 24.
+- That repeating or reordering links changes no plan and no circle.
+- That of several groups over the limit, the lowest is named.
+- How a `LinkProblem` prints.
+- That long lists take seconds at most, by test/linked.stet.
