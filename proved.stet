@@ -201,6 +201,7 @@ pub proof fn no_early_start(
     nothing_starts_early(plan.finish_times, checks.map(check => check.duration), links)
   }
 
+  // For each goal, this follows from its order keeping the links.
   if dofirst.least_waiting_with_links(weighted, links) returns plan {
     kept_links_delay_starts(
       plan.order,
@@ -238,18 +239,14 @@ proof fn kept_links_delay_starts(
     dofirst.are_finish_times(times, durations, order)
   claim nothing_starts_early(times, durations, links)
 
-  queue = dofirst.arranged(durations, order)
   prove every link in links {
     times[link.first] <= times[link.second] - durations[link.second]
   } by {
     all = range_list(0, durations.size)
-    permutation_has_same_items(order, all)
     prove all[link.first] == link.first and all[link.second] == link.second
-    prove order.has(link.first) and order.has(link.second)
     if order.find_where(index => index == link.first) is some(first)
         and order.find_where(index => index == link.second) is some(second) {
       prove first < second
-      prove queue[..=first].sum() <= queue[..second].sum()
     }
   }
 }

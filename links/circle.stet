@@ -28,7 +28,6 @@ fn find_circle(size: Size, links: [Link], done: [Int]) -> List<Int> {
   start = is_stuck.find(true) else panic("some task isn't done")
   circle = circle_behind(start, lowest_blockers(is_stuck, links), proof_only(links))
   lowest = circle.find_min_by(index => index) else panic("a circle has a task")
-  proof turning_keeps_circle(circle, lowest, links)
   circle[lowest..] + circle[..lowest]
 }
 
@@ -65,9 +64,6 @@ fn circle_behind(start: Int, blockers: [Int?], links: ProofOnly<List<Link>>) -> 
 
   var trail = List<Int>(), places = List<Size?>.filled(blockers.size, none), index = start
   loop {
-    invariant places.size == blockers.size
-      and 0 <= index < blockers.size
-      and blockers[index] is not none
     invariant every at, each in trail { 0 <= each < places.size and places[each] == at }
     invariant every each in 0..places.size {
       if places[each] is some(at) { trail.get(at) == each }

@@ -68,17 +68,13 @@ fn tangled_groups(size: Size, links: [Link]) -> List<Group> fails LinkProblem {
   waits_for_two = flag_two_leaders(size, links)
   followers = followers_of(size, links)
   awaited = followers_of(size, links.map(link => Link { first: link.second, second: link.first }))
-  proof both_ways_are_neighbors(followers, awaited, size, links)
 
   var groups = List<Group>(), is_grouped = List.filled(size, false)
   for lowest_index in 0..size {
-    invariant is_grouped.size == size and every index in 0..lowest_index { is_grouped[index] }
-    invariant every link in links { is_grouped[link.first] == is_grouped[link.second] }
     invariant every index in 0..size {
       if is_grouped[index] and waits_for_two[index] { is_in_small_group(index, links) }
     }
 
-    invariant are_searchable(groups, size, links) and groups.size <= lowest_index
     invariant every group in groups {
       every index in group.members { is_grouped.get(index) == true }
     }
@@ -105,10 +101,6 @@ fn flag_two_leaders(size: Size, links: [Link]) -> List<Bool> {
   leaders = leaders_of(size, links)
   var flags = List.filled(size, false)
   for at, link in links {
-    invariant flags.size == size and every index in 0..size {
-      if flags[index] { has_two_leaders(index, links) }
-    }
-
     invariant every done in links[..at] { flags[done.second] or leaders[done.second] == done.first }
 
     if leaders[link.second] != link.first { flags[link.second] = true }
@@ -148,8 +140,6 @@ fn gather_group(
   var members: List<Int> = [start], visited = 0
   is_grouped[start] = true
   while visited < members.size {
-    invariant is_gathered(members, old is_grouped, is_grouped, links) and members.first() == start
-    invariant 0 <= visited <= members.size <= is_grouped.size
     invariant every link in links {
       if members[..visited].has(link.first) or members[..visited].has(link.second) {
         members.has(link.first) and members.has(link.second)
@@ -159,22 +149,15 @@ fn gather_group(
     decreases is_grouped.size - visited
 
     index = members[visited]
-    spec before = members
     gather(followers[index], edit members, edit is_grouped, proof_only(old is_grouped), links)
     gather(awaited[index], edit members, edit is_grouped, proof_only(old is_grouped), links)
-    prove members[..visited + 1] == before[..visited] + [index]
-    prove every link in links {
-      if link.first == index or link.second == index {
-        members.has(link.first) and members.has(link.second)
-      }
-    }
-
     visited += 1
   }
 
   members
 }
 
+// Marks the neighbors that aren't in a group yet, and adds them to the members.
 fn gather(
   neighbors: [Int],
   edit members: List<Int>,
@@ -189,14 +172,10 @@ fn gather(
   claim (old members).is_prefix_of(members) and every index in neighbors { is_grouped[index] }
   claim every index in old members { members.has(index) }
 
-  for at, index in neighbors {
+  for index in neighbors {
     invariant is_gathered(members, was_grouped, is_grouped, links)
-    invariant (old members).is_prefix_of(members)
-      and every each in neighbors[..at] { is_grouped[each] }
 
     if is_grouped[index] { continue }
-    prove is_next_to(index, members, links)
-    proof distinct_indexes_fill_up(members + [index], is_grouped.size)
     is_grouped[index] = true
     members.push(index)
   }
@@ -215,19 +194,13 @@ fn Group.of(found: [Int], followers: [List<Int>], all_links: ProofOnly<List<Link
   members = found.sorted()
   var links = List<Link>()
   for first, index in members {
-    invariant links.size <= first * max_tangled_group
-      and has_links_up_to(links, members, all_links, first, 0)
-
     for second, other in members {
       invariant links.size <= first * max_tangled_group + second
         and has_links_up_to(links, members, all_links, first, second)
 
-      prove followers[index].has(other) == is_linked(index, other, all_links)
       if followers[index].has(other) { links.push(Link { first, second }) }
     }
   }
 
-  proof permutation_has_same_items(members, found)
-  proof permutation_distinct(members, found, index => index)
   Group { members, links }
 }

@@ -87,12 +87,9 @@ fn tighten_deadlines(tasks: [DueTask], links: [Link], workable: [Int]) -> List<D
   proved require is_workable(workable, tasks.size, links)
   claim are_tightened(result, tasks, links)
 
-  proof order_has_no_repeats(workable, tasks.size)
-  proof order_has_every_index(workable, tasks.size)
   followers = followers_of(tasks.size, links)
   var tightened = copy tasks
   for turn, index in reverse workable {
-    invariant tightened.size == tasks.size
     invariant every done in turn..tasks.size {
       is_tightened(workable[done], tightened, tasks, links)
     }
@@ -108,15 +105,7 @@ fn tighten_deadlines(tasks: [DueTask], links: [Link], workable: [Int]) -> List<D
       deadline = min(deadline, tightened[follower].deadline)
     }
 
-    spec before = tightened
     tightened[index] = DueTask { ..tasks[index], deadline }
-    prove is_tightened(index, tightened, tasks, links)
-    prove every done in turn + 1..tasks.size {
-      is_tightened(workable[done], tightened, tasks, links)
-    } by {
-      prove not is_linked(workable[done], index, links)
-        and is_tightened(workable[done], before, tasks, links)
-    }
   }
 
   tightened

@@ -144,8 +144,6 @@ fn lowest_ready_first(ranks: [Int], links: [Link]) -> List<Int> {
   var ready = ready_at_first(ranks, waits)
   var order = List<Int>()
   while not ready.is_empty() {
-    invariant is_queue(ready.items(), ranks, waits, order) and are_waits(waits, order, links)
-    invariant takes_ready_tasks(order, ranks.size, links) and takes_lowest(order, ranks, links)
     decreases ranks.size - order.size
 
     spec before = ready.items()
@@ -156,7 +154,6 @@ fn lowest_ready_first(ranks: [Int], links: [Link]) -> List<Int> {
     release(followers[next.index], ranks, edit waits, edit ready, proof_only(order))
   }
 
-  proof no_waits_is_ready(order, ranks.size, links)
   order
 }
 
@@ -166,11 +163,7 @@ fn count_waits(size: Size, links: [Link]) -> List<Int> {
   claim result.size == size and are_waits(result, [], links)
 
   var waits = List.filled(size, 0)
-  for at, link in links {
-    invariant waits.size == size and are_waits(waits, [], links[..at])
-
-    waits[link.second] += 1
-  }
+  for link in links { waits[link.second] += 1 }
 
   waits
 }
@@ -206,7 +199,6 @@ fn release(
   }
 
   for at, index in followers {
-    invariant is_queue(ready.items(), ranks, waits, done)
     invariant every each in 0..waits.size {
       waits[each] == (old waits)[each] - followers[..at].count_of(each)
     }

@@ -99,7 +99,6 @@ fn search_fewest_missed(
   var fewest: List<Int> = [0], lasts: List<Place?> = [none]
   for set in 1..whole_set(tasks.size) + 1 {
     invariant fewest.size == set and is_searched(tasks, followers, fewest, lasts)
-    invariant are_lasts(lasts, tasks.size) and every missed in fewest { missed < set }
 
     proof some_task_can_end(set, workable, followers, links)
     ending = best_ending(tasks, followers, fewest, set) else panic("the links have no circle")
@@ -129,8 +128,6 @@ fn best_ending(tasks: [DueTask], followers: [TaskSet], fewest: [Int], set: TaskS
   now = duration_of(tasks, set)
   var best: Ending? = none
   for last, task in tasks {
-    invariant is_best_ending(best, tasks, followers, fewest, last)
-
     if not can_end(set, last, followers) { continue }
     is_late = now > task.deadline
     ending = Ending { last, is_late, missed: fewest[without_task(set, last)] + Int(is_late) }

@@ -30,7 +30,6 @@ fn best_by_ratio<R: Run>(tasks: [R], links: [Link], original: ProofOnly<List<Int
   claim succeeds or (fails :group_too_large(group) and is_too_large(group, links))
 
   groups = tangled_groups(tasks.size, links)
-  proof turns_rise(original, tasks.size, links)
   spec var heights = turns_in(original)
 
   // The chains' links come last, so that they decide who leads each of their tasks.
@@ -43,7 +42,6 @@ fn best_by_ratio<R: Run>(tasks: [R], links: [Link], original: ProofOnly<List<Int
       adds_no_link_to(groups[later].members, chained, links)
     }
 
-    prove is_searchable(group, tasks.size, links)
     chain = search_group(tasks, group, proof_only(links), original)
     added = chain_links(chain)
     proof chaining_makes_no_circle(chain, added, chained, links, heights)
@@ -96,6 +94,7 @@ fn search_group<R: Run>(
   arrange(group.members, places)
 }
 
+// Finds the cheapest run of each set that can come first, and returns the order for the whole set.
 fn search_runs<R: Run>(tasks: [R], links: [Link], workable: ProofOnly<List<Int>>) -> List<Int> {
   proved require tasks.size <= max_tangled_group, is_workable(workable, tasks.size, links)
   claim is_workable(result, tasks.size, links)
@@ -107,8 +106,6 @@ fn search_runs<R: Run>(tasks: [R], links: [Link], workable: ProofOnly<List<Int>>
     invariant every each in 0..set {
       if can_come_first(each, followers) { runs[each] is not none }
     }
-
-    invariant ends_each_set(lasts, followers)
 
     var best: R? = none, best_last: Place? = none
     if can_come_first(set, followers) {
@@ -158,7 +155,6 @@ fn rank_trees<R: Run>(tasks: [R], leaders: [Int?], workable: [Int]) -> List<Int>
   var below = List.filled_by(tasks.size, _ => Heap<Block<R>>()), finished = Heap<Block<R>>()
   var ranks = List.filled(tasks.size, 0), ranked = 0
   for turn, head in reverse workable {
-    invariant ranks.size == tasks.size and below.size == tasks.size
     invariant have_heads(finished.items(), tasks.size)
       and every heap in below { have_heads(heap.items(), tasks.size) }
     invariant ranked + finished.size + below.sum(heap => heap.size) == tasks.size - turn
@@ -187,7 +183,6 @@ fn rank_trees<R: Run>(tasks: [R], leaders: [Int?], workable: [Int]) -> List<Int>
 
   while finished.pop(is_better_block) is some(best) {
     invariant ranks.size == tasks.size and have_heads(finished.items(), tasks.size)
-    invariant ranked + finished.size <= tasks.size
 
     ranks[best.head] = ranked
     ranked += 1

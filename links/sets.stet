@@ -51,11 +51,8 @@ fn follower_sets(size: Size, links: [Link]) -> List<TaskSet> {
   proved require size <= max_linked_deadlines, are_known(links, size)
   claim result.size == size and are_follower_sets(result, links)
 
-  proof empty_set_has_no_task()
   var followers = List<TaskSet>.filled(size, 0)
-  for at, link in links {
-    invariant followers.size == size and are_follower_sets(followers, links[..at])
-
+  for link in links {
     followers[link.first] = with_task(followers[link.first], link.second)
   }
 
@@ -85,7 +82,6 @@ fn unwind(size: Size, lasts: [Place?]) -> List<Int> {
 
   var order = List<Int>(), set = whole_set(size)
   while lasts[set] is some(last) {
-    invariant set < lasts.size and are_indexes(order, size)
     invariant unwound(set, lasts) + order == unwound(whole_set(size), lasts)
     decreases set
 

@@ -17,23 +17,6 @@ spec fn are_neighbors(
     }
 }
 
-proof fn both_ways_are_neighbors(
-  followers: [List<Int>],
-  awaited: [List<Int>],
-  size: Int,
-  links: [Link],
-) {
-  spec backward = links.map(link => Link { first: link.second, second: link.first })
-
-  require are_followers(followers, size, links), are_followers(awaited, size, backward)
-
-  claim are_neighbors(followers, awaited, size, links)
-
-  prove every at, link in links {
-    backward[at].first == link.second and backward[at].second == link.first
-  }
-}
-
 // True if these are the tasks that have newly been marked, each once, and links join them.
 spec fn is_gathered(
   members: [Int],

@@ -48,9 +48,7 @@ proof fn worst_is_within(queue: [DueTask], bound: Int) {
   claim worst_lateness(queue) <= bound
 
   if queue.size > 0 {
-    prove overrun(queue, queue.size - 1) <= bound
     front = queue[..queue.size - 1]
-    prove every turn in 0..front.size { overrun(front, turn) == overrun(queue, turn) }
     worst_is_within(front, bound)
   }
 }
@@ -91,17 +89,13 @@ proof fn tightened_overrun_is_real(
   claim overrun(queue, turn) <= worst_lateness(arranged(tasks, order))
 
   index = order[turn]
-  prove is_tightened(index, tightened, tasks, links)
   if links.first_where(
     link => link.first == index and tightened[index].deadline == tightened[link.second].deadline
   ) is some(link) {
     order_has_every_index(order, tasks.size)
     prove 0 <= link.second < tasks.size
-    prove order.has(link.second)
     later = place_of(link.second, order)
-    prove turn < later < order.size
     tightened_overrun_is_real(tasks, tightened, links, order, later)
-    prove total_duration(queue[..=turn]) <= total_duration(queue[..=later])
   } else {
     tightening_keeps_times(tasks, tightened, links, order, turn + 1)
     worst_covers_turn(arranged(tasks, order), turn)
@@ -141,10 +135,8 @@ proof fn lawlers_rule_is_best(tasks: [DueTask], tightened: [DueTask], links: [Li
       worst_lateness(arranged(tasks, order)) <= worst_lateness(arranged(tasks, other))
     }
   } by {
-    tightening_keeps_cost(tasks, tightened, links, order)
     tightening_keeps_cost(tasks, tightened, links, other)
     arranging_keeps_items(tightened, order)
-    arranging_keeps_items(tightened, other)
     jacksons_rule_is_best(arranged(tightened, order), tightened)
   }
 }

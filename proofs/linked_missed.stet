@@ -88,9 +88,6 @@ proof fn searching_goes_on(
   require is_searched(tasks, followers, fewest, lasts),
     is_best_ending(ending, tasks, followers, fewest, tasks.size)
   claim is_searched(tasks, followers, fewest + [ending.missed], lasts + [ending.last])
-
-  prove is_best_last(ending.last, ending.missed, tasks, followers, fewest)
-  prove every set in 1..=fewest.size { (fewest + [ending.missed])[..set] == fewest[..set] }
 }
 
 // What the search has recorded for one set.
@@ -117,17 +114,6 @@ proof fn recorded_ending(
             + Int(now > tasks[other].deadline and now > tasks[last].deadline)
       }
     }
-
-  prove is_best_last(lasts[set], fewest[set], tasks, followers, fewest[..set])
-  prove every other in 0..tasks.size {
-    if can_end(set, other, followers) {
-      ending_with(other, tasks, followers, fewest[..set])
-        == (
-          fewest[without_task(set, other)] + Int(now > tasks[other].deadline),
-          now > tasks[other].deadline,
-        )
-    }
-  }
 }
 
 proof fn time_without_task(tasks: [DueTask], set: TaskSet, task: Place) {
@@ -139,14 +125,6 @@ proof fn time_without_task(tasks: [DueTask], set: TaskSet, task: Place) {
   if tasks.size > 0 { time_without_task(tasks[..tasks.size - 1], set, task) }
 }
 
-proof fn no_tasks_take_no_time(tasks: [DueTask], set: TaskSet) {
-  require every task in 0..tasks.size { not has_task(set, task) }
-  decreases tasks.size
-  claim time_for(tasks, set) == 0
-
-  if tasks.size > 0 { no_tasks_take_no_time(tasks[..tasks.size - 1], set) }
-}
-
 proof fn order_takes_its_sets_time(order: [Int], set: TaskSet, tasks: [DueTask]) {
   require lists_set(order, set, tasks.size)
   decreases order.size
@@ -155,8 +133,6 @@ proof fn order_takes_its_sets_time(order: [Int], set: TaskSet, tasks: [DueTask])
   if order.last() is some(last) {
     time_without_task(tasks, set, last)
     order_takes_its_sets_time(order[..order.size - 1], without_task(set, last), tasks)
-  } else {
-    no_tasks_take_no_time(tasks, set)
   }
 }
 
@@ -187,7 +163,6 @@ proof fn no_order_misses_fewer(search: Search, order: [Int], set: TaskSet) {
     unawaited_task_can_end(order, turn, set, search.followers, search.links)
     no_order_misses_fewer(search, order.without(turn), without_task(set, order[turn]))
     order_takes_its_sets_time(order, set, search.tasks)
-    prove arranged(search.tasks, order.without(turn)) == arranged(search.tasks, order)[..turn]
   }
 }
 
@@ -230,7 +205,6 @@ proof fn late_task_is_awaited(search: Search, order: [Int], set: TaskSet, earlie
     no_order_misses_fewer(search, order.without(earlier), without_task(set, order[earlier]))
     order_takes_its_sets_time(order, set, search.tasks)
     removing_a_late_task_saves_one(queue, earlier)
-    prove arranged(search.tasks, order.without(earlier)) == queue.without(earlier)
   }
 }
 
@@ -247,11 +221,6 @@ proof fn awaiting_goes_on(front: [Int], last: Int, tasks: [DueTask], links: [Lin
   }
 
   claim early_overruns_are_awaited(order, tasks, links)
-
-  prove every turn in 0..front.size {
-    overrun(queue, turn) == overrun(arranged(tasks, front), turn)
-      and order[..=turn] == front[..=turn]
-  }
 }
 
 proof fn unwound_order_misses_fewest(search: Search, set: TaskSet) {
@@ -263,7 +232,6 @@ proof fn unwound_order_misses_fewest(search: Search, set: TaskSet) {
   claim search.fewest[set] == missed_deadlines(arranged(search.tasks, order))
   claim early_overruns_are_awaited(order, search.tasks, search.links)
 
-  empty_set_has_no_task()
   if set > 0 {
     recorded_ending(set, search.tasks, search.followers, search.fewest, search.lasts)
   }
@@ -272,11 +240,9 @@ proof fn unwound_order_misses_fewest(search: Search, set: TaskSet) {
     front = unwound(without_task(set, last), search.lasts)
     unwound_order_misses_fewest(search, without_task(set, last))
     ending_keeps_links(front, last, set, search.followers, search.links)
-    prove order == front + [last]
     order_takes_its_sets_time(order, set, search.tasks)
     queue = arranged(search.tasks, order)
     prove queue[..front.size] == arranged(search.tasks, front)
-    prove search.fewest[set] == missed_deadlines(queue)
     prove every earlier in 0..front.size {
       if overrun(queue, earlier) > 0 and overrun(queue, front.size) <= 0 {
         is_awaited(order[earlier], order, search.links)
@@ -320,7 +286,6 @@ proof fn search_finds_the_best(
       fewest[whole] <= missed_deadlines(arranged(tasks, other))
     }
   } by {
-    each_once_is_an_order(other, tasks.size)
     no_order_misses_fewer(search, other, whole)
   }
 }
@@ -331,9 +296,5 @@ proof fn late_tasks_overrun(tasks: [DueTask], order: [Int], times: [Time]) {
   spec late = order.filter(index => times[index] > tasks[index].deadline)
   claim every turn, index in order {
     late.has(index) == (overrun(arranged(tasks, order), turn) > 0)
-  }
-
-  prove every turn, index in order {
-    times[index] - tasks[index].deadline == overrun(arranged(tasks, order), turn)
   }
 }

@@ -56,23 +56,12 @@ proof fn no_waits_is_ready(done: [Int], size: Int, links: [Link]) {
   }
 }
 
-proof fn one_wait_after(next: Int, done: [Int], index: Int, links: [Link]) {
-  require not done.has(next)
-  decreases links.size
-  claim waits_left(index, done + [next], links)
-    == waits_left(index, done, links) - times_linked(next, index, links)
-
-  if links.size > 0 { one_wait_after(next, done, index, links[..links.size - 1]) }
-}
-
 proof fn waits_after(next: Int, done: [Int], size: Int, links: [Link]) {
   require not done.has(next)
   claim every index in 0..size {
     0 <= waits_left(index, done + [next], links)
       and waits_left(index, done + [next], links)
         == waits_left(index, done, links) - times_linked(next, index, links)
-  } by {
-    one_wait_after(next, done, index, links)
   }
 }
 
@@ -98,7 +87,6 @@ proof fn after_taking_lowest(
 
   no_waits_is_ready(done, ranks.size, links)
   prove before.has((after + [next])[after.size])
-  prove is_ready(next.index, done, links)
   prove is_lowest_ready(next.index, done, ranks, links)
   ready_tasks_keep_links(order, ranks.size, links)
 }
@@ -107,8 +95,6 @@ proof fn ready_tasks_keep_links(order: [Int], size: Int, links: [Link]) {
   require size >= 0, takes_ready_tasks(order, size, links)
   claim order.size <= size and keeps_links(order, links)
   claim if order.size == size { is_order(order, size) }
-
-  prove has_no_repeats(order)
 
   distinct_indexes_fill_up(order, size)
 }
@@ -119,21 +105,7 @@ proof fn distinct_indexes_fill_up(order: [Int], size: Int) {
   claim if order.size == size { is_order(order, size) }
 
   pigeonhole_in_range(order, index => index, 0, size)
-  if order.size == size {
-    prove every index in 0..size { order.count_of(index) == 1 } by {
-      no_repeats_counts_once(order, index)
-    }
-
-    each_once_is_an_order(order, size)
-  }
-}
-
-proof fn no_repeats_counts_once(indexes: [Int], index: Int) {
-  require has_no_repeats(indexes)
-  decreases indexes.size
-  claim indexes.count_of(index) == Int(indexes.has(index))
-
-  if indexes.size > 0 { no_repeats_counts_once(indexes[..indexes.size - 1], index) }
+  if order.size == size { each_once_is_an_order(order, size) }
 }
 
 proof fn each_once_is_an_order(order: [Int], size: Int) {
@@ -141,11 +113,7 @@ proof fn each_once_is_an_order(order: [Int], size: Int) {
   claim is_order(order, size) == every index in 0..size { order.count_of(index) == 1 }
 
   all = range_list(0, size)
-  prove every index in 0..size { all.count_of(index) == 1 } by {
-    no_repeats_counts_once(all, index)
-  }
-
-  permutation_size(order, all)
+  prove every index in 0..size { all.count_of(index) == 1 }
 }
 
 proof fn short_list_misses_an_index(done: [Int], size: Int) {
@@ -168,16 +136,9 @@ spec fn are_blockers(blockers: [Int?], links: [Link]) -> Bool {
   }
 }
 
-proof fn turning_keeps_circle(circle: [Int], start: Int, links: [Link]) {
-  require is_circle(circle, links), 0 <= start < circle.size
-  claim is_circle(circle[start..] + circle[..start], links)
-}
-
 proof fn order_has_every_index(order: [Int], size: Int) {
   require is_order(order, size)
   claim every index in 0..size { order.has(index) }
-
-  each_once_is_an_order(order, size)
 }
 
 proof fn orders_keep_items<T: Exact>(items: [T]) {

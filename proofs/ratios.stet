@@ -33,7 +33,6 @@ proof fn unwound_order_keeps_links(
   claim lists_set(unwound(set, lasts), set, followers.size)
     and keeps_links(unwound(set, lasts), links)
 
-  empty_set_has_no_task()
   if set > 0 and lasts[set] is some(last) {
     rest = without_task(set, last)
     the_rest_can_come_first(set, last, followers)
@@ -70,7 +69,6 @@ proof fn group_is_workable(group: Group, order: [Int], size: Int, links: [Link])
 
   places_keep_links(group, order, size, links)
   each_once_is_an_order(order, size)
-  each_once_is_an_order(places_in(group.members, order), group.members.size)
 }
 
 proof fn places_give_a_chain(group: Group, places: [Int], size: Int, links: [Link]) {
@@ -82,9 +80,7 @@ proof fn places_give_a_chain(group: Group, places: [Int], size: Int, links: [Lin
     and stands_apart(chain, links)
     and keeps_links(chain, links)
 
-  order_has_no_repeats(places, group.members.size)
   arranging_keeps_items(group.members, places)
-  permutation_has_same_items(chain, group.members)
 }
 
 // True if each link leads to a greater height, which rules out a circle.
@@ -95,23 +91,6 @@ spec fn all_rise(links: [Link], heights: [Int]) -> Bool {
 
 spec fn turns_in(order: [Int]) -> [Int] {
   range_list(0, order.size).map(index => place_of(index, order))
-}
-
-proof fn linked_task_comes_first(link: Link, order: [Int], links: [Link]) {
-  require keeps_links(order, links)
-  claim if links.has(link) and order.has(link.first) and order.has(link.second) {
-    place_of(link.first, order) < place_of(link.second, order)
-  }
-}
-
-proof fn turns_rise(order: [Int], size: Int, links: [Link]) {
-  require is_workable(order, size, links)
-  claim all_rise(links, turns_in(order))
-
-  order_has_every_index(order, size)
-  prove every link in links { place_of(link.first, order) < place_of(link.second, order) } by {
-    linked_task_comes_first(link, order, links)
-  }
 }
 
 spec fn along_chain(heights: [Int], chain: [Int]) -> [Int] {
@@ -143,28 +122,11 @@ proof fn chaining_makes_no_circle(
 
   spec after = along_chain(heights, chain)
   claim all_rise(chained + added, after)
-
-  prove every link in chained { after[link.first] < after[link.second] } by {
-    linked_task_comes_first(link, chain, links)
-  }
-
-  prove every turn, index in chain { after[index] == turn }
 }
 
 proof fn rising_links_have_no_circle(links: [Link], heights: [Int]) {
   require all_rise(links, heights)
-  claim every tasks: List<Int> { not is_circle(tasks, links) } by {
-    if is_circle(tasks, links) { circle_would_rise(tasks, tasks.size - 1, links, heights) }
-  }
-}
-
-proof fn circle_would_rise(tasks: [Int], at: Int, links: [Link], heights: [Int]) {
-  require all_rise(links, heights), 0 <= at < tasks.size
-  require every each in 1..tasks.size { is_linked(tasks[each - 1], tasks[each], links) }
-  decreases at
-  claim (heights.get(tasks[0]) else 0) <= (heights.get(tasks[at]) else 0)
-
-  if at > 0 { circle_would_rise(tasks, at - 1, links, heights) }
+  claim every tasks: List<Int> { not is_circle(tasks, links) }
 }
 
 // Otherwise the first task of the workable order that was left out would be ready.

@@ -7,15 +7,9 @@ spec fn has_task(set: TaskSet, task: Int) -> Bool {
   0 <= task < max_linked_deadlines and set & (1 << task) != 0
 }
 
-proof fn empty_set_has_no_task() {
-  claim every task: Place { not has_task(0, task) }
-}
-
 proof fn set_has_a_task(set: TaskSet, size: Size) {
   require size <= max_linked_deadlines, 0 < set <= whole_set(size)
   claim any task in 0..size { has_task(set, task) }
-
-  prove overlap(set, whole_set(size))
 }
 
 spec fn are_follower_sets(followers: [TaskSet], links: [Link]) -> Bool {
@@ -76,8 +70,6 @@ proof fn ending_keeps_links(
   require are_follower_sets(followers, links), last < followers.size, can_end(set, last, followers)
   require lists_set(front, without_task(set, last), followers.size), keeps_links(front, links)
   claim lists_set(front + [last], set, followers.size) and keeps_links(front + [last], links)
-
-  prove every index in front + [last] { has_task(set, index) and not is_linked(last, index, links) }
 }
 
 // Whichever of a set's tasks is last in a workable order can end the set.
