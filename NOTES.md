@@ -1,7 +1,7 @@
 # Notes
 
 ## Open questions about the spec
-- **Which unknown index is "the first"?** It's taken as the first that's met in reading the links as they were given, each from its first task to its second, and not the lowest. So reordering the links can change that refusal, though it changes no plan.
+- **What if I ask to keep my order, nothing is saved, and my list breaks one of its own links?** The ticket says that the order is then 0, 1, 2 and so on, but rule 7 forbids that. So I get my order made workable, which is the one that the saving is measured from. For least waiting, durations of 1, 2 and 9, with task 2 before task 0, give the order 1, 2, 0.
 
 ## Rules that must always hold
 1. No other order of my tasks that keeps my links does better on the goal that I chose.
@@ -12,12 +12,15 @@
 6. A list is only refused if a total doesn't fit in an Int, a link names an unknown index, the links go round in a circle, or it has links and is beyond its goal's limit. I never get a guess, or a number that has wrapped.
 7. No plan puts a task before one that it has to wait for, even if they take no time.
 8. Repeating or reordering my links changes no plan, and an empty list of links gives the plan that I'd get without one.
+9. A plan that saves anything is the same whether or not I ask to keep my order, and so is a refusal.
 
 ## Other rules
+- If I ask to keep my order and the saving is exactly 0, I get my order, made workable if it breaks a link. That comes before the rules for ties, for tasks that take no time and for late tasks.
 - Without links, tasks that a rule ranks equally keep their original order.
 - Without links, when a task would be late, the longest of those taken so far is set aside. Of equally long ones, it's the one that was listed last, whichever is due first.
 - Without links, the tasks that are set aside are done in the order of their deadlines.
 - Without links, for least waiting and cheapest rejection, a task that takes no time goes first, even if it has no importance or never rejects.
-- The order may change even when nothing is saved, and that can change which tasks are late.
+- Unless I ask to keep it, the order may change even when nothing is saved, and that can change which tasks are late.
 - If the durations and the importances both add up to too much, the refusal names the durations.
+- The first unknown index is the first that's met in reading the links as I gave them, each from its first task to its second.
 - Where there are several circles, repeating or reordering the links doesn't change which one is named.
