@@ -39,6 +39,14 @@ pub spec fn follows_rule<T: Exact>(
   }
 }
 
+// Returns the order that leaves the items as they are.
+fn listed_order<T: Plain>(items: [T]) -> List<Int> {
+  claim result == range_list(0, items.size) and is_order(result, items.size)
+  claim identical(arranged(items, result), items)
+
+  List.filled_by(items.size, index => index)
+}
+
 // Returns the order that sorts the items. Those that tie keep their original order.
 fn sorted_order<T: Plain>(items: [T], goes_before: pure fn(T, T) -> Bool) -> List<Int> {
   claim is_order(result, items.size)
@@ -46,8 +54,7 @@ fn sorted_order<T: Plain>(items: [T], goes_before: pure fn(T, T) -> Bool) -> Lis
   claim if is_strict_weak_order(items, goes_before) { arranged(items, result).sorted(goes_before) }
   claim if is_strict_weak_order(items, goes_before) { follows_rule(result, items, goes_before) }
 
-  var order = List.filled_by(items.size, index => index)
-  prove order == range_list(0, items.size)
+  var order = listed_order(items)
   order.sort_with((a, b) => goes_before(items[a], items[b]))
   proof arranging_keeps_items(items, order)
   order

@@ -12,7 +12,10 @@ pub spec fn worst_lateness(queue: [DueTask]) -> Int {
 
 // Finds the order whose latest task is least late. The cost is the most by which any one task
 // overruns its deadline, or 0 if none does. This may leave many tasks a little late.
-pub fn least_lateness(tasks: [DueTask]) -> Plan<i128> fails TooLarge {
+//
+// With `keep_order_if_no_saving`, a list that's already as good as any other stays as it is.
+pub fn least_lateness(tasks: [DueTask], keep_order_if_no_saving: Bool = false) -> Plan<i128>
+    fails TooLarge {
   // Every list gets a plan, unless a total is too large.
   claim never panics
   claim terminates
@@ -29,8 +32,12 @@ pub fn least_lateness(tasks: [DueTask]) -> Plan<i128> fails TooLarge {
       and result.saving == result.original_cost - result.cost
   }
 
-  // The earliest deadline goes first, and equal ones keep their original order.
-  claim if succeeds { goes_by_deadline(result.order, tasks) }
+  // If it's asked for and nothing is saved, the order is the caller's.
+  spec is_kept = succeeds and keep_order_if_no_saving and result.saving == 0
+  claim if is_kept { result.order == range_list(0, tasks.size) }
+
+  // Otherwise the earliest deadline goes first, and equal ones keep their original order.
+  claim if succeeds and not is_kept { goes_by_deadline(result.order, tasks) }
 
   // No task is later than the cost says.
   claim if succeeds {
@@ -48,11 +55,13 @@ pub fn least_lateness(tasks: [DueTask]) -> Plan<i128> fails TooLarge {
   durations = tasks.map(task => task.duration)
   if not total_fits(durations) { fail :total_duration }
 
-  order = sorted_order(tasks, is_due_sooner)
+  var order = sorted_order(tasks, is_due_sooner)
   proof jacksons_rule_is_best(arranged(tasks, order), tasks)
 
   cost = replay_lateness(arrange(tasks, order))
   original_cost = replay_lateness(tasks)
+  if keep_order_if_no_saving and cost == original_cost { order = listed_order(tasks) }
+
   finish_times = finish_times_of(durations, order)
   late = late_tasks(tasks, order, finish_times)
   proof worst_covers_finish_times(tasks, order, finish_times)

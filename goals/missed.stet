@@ -36,7 +36,13 @@ pub spec fn are_fairly_set_aside(set_aside: [Int], tasks: [DueTask]) -> Bool {
 
 // Finds the order that misses the fewest deadlines, and the cost is how many it misses. Those tasks
 // are set aside: they're listed in `late`, and done after all the others.
-pub fn fewest_missed_deadlines(tasks: [DueTask]) -> Plan<i128> fails TooLarge {
+//
+// With `keep_order_if_no_saving`, a list that's already as good as any other stays as it is, with
+// its late tasks where they were.
+pub fn fewest_missed_deadlines(
+  tasks: [DueTask],
+  keep_order_if_no_saving: Bool = false,
+) -> Plan<i128> fails TooLarge {
   // Every list gets a plan, unless a total is too large.
   claim never panics
   claim terminates
@@ -53,19 +59,24 @@ pub fn fewest_missed_deadlines(tasks: [DueTask]) -> Plan<i128> fails TooLarge {
       and result.saving == result.original_cost - result.cost
   }
 
-  // The late tasks come last, and the cost counts them.
-  claim if succeeds {
-    result.late.size == result.cost and result.late == result.order[tasks.size - result.late.size..]
-  }
+  // The cost counts the late tasks.
+  claim if succeeds { result.late.size == result.cost }
+
+  // If it's asked for and nothing is saved, the order is the caller's.
+  spec is_kept = succeeds and keep_order_if_no_saving and result.saving == 0
+  claim if is_kept { result.order == range_list(0, tasks.size) }
+
+  // Otherwise the late tasks come last.
+  claim if succeeds and not is_kept { result.late == result.order[tasks.size - result.late.size..] }
 
   // The tasks that are on time go by deadline, and so do the late ones. Ties keep their order.
-  claim if succeeds {
+  claim if succeeds and not is_kept {
     goes_by_deadline(result.order[..tasks.size - result.late.size], tasks)
       and goes_by_deadline(result.late, tasks)
   }
 
   // No task loses its place to one that should have yielded to it.
-  claim if succeeds { are_fairly_set_aside(result.late, tasks) }
+  claim if succeeds and not is_kept { are_fairly_set_aside(result.late, tasks) }
 
   // No other order does better.
   claim if succeeds { result.saving >= 0 }
@@ -76,12 +87,18 @@ pub fn fewest_missed_deadlines(tasks: [DueTask]) -> Plan<i128> fails TooLarge {
   durations = tasks.map(task => task.duration)
   if not total_fits(durations) { fail :total_duration }
 
-  order = triage(tasks)
+  var order = triage(tasks)
   cost = replay_missed(arrange(tasks, order))
   original_cost = replay_missed(tasks)
+  if keep_order_if_no_saving and cost == original_cost { order = listed_order(tasks) }
+
   finish_times = finish_times_of(durations, order)
   late = late_tasks(tasks, order, finish_times)
-  proof late_tasks_come_last(tasks, order, finish_times)
+  proof {
+    late_tasks_are_counted(tasks, order, finish_times, order.size)
+    if is_best_triage(tasks, order) { late_tasks_come_last(tasks, order, finish_times) }
+  }
+
   Plan { order, finish_times, late, cost, original_cost, saving: original_cost - cost }
 }
 

@@ -45,7 +45,10 @@ pub spec fn ranks_before(a: Check, b: Check) -> Bool {
 
 // Finds the order with the least expected time until a check rejects or all have passed, which is
 // the cost. The finishing times are those of a run in which every check passes.
-pub fn cheapest_rejection(checks: [Check]) -> Plan<Fraction> fails TooLarge {
+//
+// With `keep_order_if_no_saving`, a list that's already as good as any other stays as it is.
+pub fn cheapest_rejection(checks: [Check], keep_order_if_no_saving: Bool = false) -> Plan<Fraction>
+    fails TooLarge {
   // Every list gets a plan, unless a total is too large.
   claim never panics except ["deep recursion"]
   claim terminates
@@ -67,8 +70,12 @@ pub fn cheapest_rejection(checks: [Check]) -> Plan<Fraction> fails TooLarge {
       and result.saving.equals(time_spent(checks) - time_spent(chain), outcomes(checks))
   }
 
-  // The checks go by their ranks, and ties keep their original order.
-  claim if succeeds { follows_rule(result.order, checks, ranks_before) }
+  // If it's asked for and nothing is saved, the order is the caller's.
+  spec is_kept = succeeds and keep_order_if_no_saving and result.saving.equals(0, 1)
+  claim if is_kept { result.order == range_list(0, checks.size) }
+
+  // Otherwise the checks go by their ranks, and ties keep their original order.
+  claim if succeeds and not is_kept { follows_rule(result.order, checks, ranks_before) }
 
   // No other order does better.
   claim every other: List<Check> {
@@ -89,7 +96,13 @@ pub fn cheapest_rejection(checks: [Check]) -> Plan<Fraction> fails TooLarge {
   prove is_strict_weak_order(checks, is_quicker_per_rejection)
   proof rejection_rule_is_best(arranged(checks, order), checks)
 
-  plan_checks(checks, durations, order, replay_checks(checks))
+  var plan = plan_checks(checks, durations, order, replay_checks(checks))
+  if keep_order_if_no_saving and plan.saving.numerator.is_zero() {
+    plan.order = listed_order(checks)
+    plan.finish_times = finish_times_of(durations, plan.order)
+  }
+
+  plan
 }
 
 // Works out the times and costs of the best order.

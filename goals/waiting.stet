@@ -17,7 +17,10 @@ pub spec fn waiting(queue: [WeightedTask]) -> Int {
 
 // Finds the order with the least waiting. The cost is the sum of each task's importance times its
 // finishing time.
-pub fn least_waiting(tasks: [WeightedTask]) -> Plan<i128> fails TooLarge {
+//
+// With `keep_order_if_no_saving`, a list that's already as good as any other stays as it is.
+pub fn least_waiting(tasks: [WeightedTask], keep_order_if_no_saving: Bool = false) -> Plan<i128>
+    fails TooLarge {
   // Every list gets a plan, unless a total is too large.
   claim never panics
   claim terminates
@@ -38,8 +41,13 @@ pub fn least_waiting(tasks: [WeightedTask]) -> Plan<i128> fails TooLarge {
       and result.saving == result.original_cost - result.cost
   }
 
-  // The tasks that take no time go first, and then the least ratio. Ties keep their original order.
-  claim if succeeds {
+  // If it's asked for and nothing is saved, the order is the caller's.
+  spec is_kept = succeeds and keep_order_if_no_saving and result.saving == 0
+  claim if is_kept { result.order == range_list(0, tasks.size) }
+
+  // Otherwise the tasks that take no time go first, and then the least ratio. Ties keep their
+  // original order.
+  claim if succeeds and not is_kept {
     follows_rule(result.order, tasks, (a, b) => {
       (a.duration == 0 and b.duration > 0) or a.duration * b.importance < b.duration * a.importance
     })
@@ -55,12 +63,14 @@ pub fn least_waiting(tasks: [WeightedTask]) -> Plan<i128> fails TooLarge {
   if not total_fits(durations) { fail :total_duration }
   if not total_fits(tasks.map(task => task.importance)) { fail :total_importance }
 
-  order = sorted_order(tasks, is_quicker_per_importance)
+  var order = sorted_order(tasks, is_quicker_per_importance)
   proof smiths_rule_is_an_ordering(tasks)
   proof smiths_rule_is_best(arranged(tasks, order), tasks)
 
   cost = replay_waiting(arrange(tasks, order))
   original_cost = replay_waiting(tasks)
+  if keep_order_if_no_saving and cost == original_cost { order = listed_order(tasks) }
+
   finish_times = finish_times_of(durations, order)
   Plan { order, finish_times, late: [], cost, original_cost, saving: original_cost - cost }
 }

@@ -1,0 +1,143 @@
+// Asking to keep my order when nothing is saved.
+
+import dofirst { Chance, Check, DueTask, Plan, Time, WeightedTask }
+import ./model { Deadline, Small }
+
+fn due(pairs: [(Int, Int)]) -> List<DueTask> {
+  pairs.map(((duration, deadline)) => DueTask { duration, deadline })
+}
+
+fn weighted(pairs: [(Int, Int)]) -> List<WeightedTask> {
+  pairs.map(((duration, importance)) => WeightedTask { duration, importance })
+}
+
+fn check(duration: Time, times: Int, out_of: Int) -> Check {
+  Check { duration, rejects: Chance { times, out_of } }
+}
+
+test "a list that meets every deadline is kept, but only if I ask" {
+  tasks = due([(10, 100), (5, 30), (20, 60)])
+  plan = dofirst.fewest_missed_deadlines(tasks, keep_order_if_no_saving: true)
+  expect plan.order == [0, 1, 2] and plan.finish_times == [10, 15, 35] and plan.late == []
+  expect plan.cost == 0 and plan.original_cost == 0 and plan.saving == 0
+  expect dofirst.fewest_missed_deadlines(tasks).order == [1, 2, 0]
+}
+
+test "a late task stays first" {
+  plan = dofirst.fewest_missed_deadlines(due([(5, 2), (1, 9)]), keep_order_if_no_saving: true)
+  expect plan.order == [0, 1] and plan.finish_times == [5, 6] and plan.late == [0]
+  expect plan.cost == 1 and plan.original_cost == 1 and plan.saving == 0
+}
+
+test "no task is made late for nothing" {
+  tasks = due([(1, 3), (3, 2), (6, 4)])
+  plan = dofirst.least_lateness(tasks, keep_order_if_no_saving: true)
+  expect plan.order == [0, 1, 2] and plan.finish_times == [1, 4, 10] and plan.late == [1, 2]
+  expect plan.cost == 6 and plan.original_cost == 6 and plan.saving == 0
+
+  usual = dofirst.least_lateness(tasks)
+  expect usual.order == [1, 0, 2] and usual.late == [1, 0, 2]
+}
+
+test "a task that takes no time stays where it is" {
+  plan = dofirst.least_waiting(weighted([(2, 1), (0, 0), (4, 1)]), keep_order_if_no_saving: true)
+  expect plan.order == [0, 1, 2] and plan.finish_times == [2, 2, 6]
+  expect plan.cost == 8 and plan.original_cost == 8 and plan.saving == 0
+}
+
+test "the checks after a certain rejection stay as they are" {
+  checks = [check(1, 1, 1), check(9, 1, 10), check(2, 1, 2)]
+  plan = dofirst.cheapest_rejection(checks, keep_order_if_no_saving: true)
+  expect plan.order == [0, 1, 2] and plan.finish_times == [1, 10, 12]
+  expect "{plan.cost} {plan.original_cost} {plan.saving}" == "1 1 0"
+}
+
+test "a tiny saving still changes the order" {
+  out_of = 1_000_000_000_000_000_000
+  checks = [check(1, out_of - 1, out_of), check(9, 1, 10), check(2, 1, 2)]
+  plan = dofirst.cheapest_rejection(checks, keep_order_if_no_saving: true)
+  expect plan.order == [0, 2, 1] and plan.finish_times == [1, 12, 3]
+  expect "{plan.saving}" == "43/10000000000000000000"
+}
+
+test "a saving that's too small for a float still changes the order" {
+  checks = List.filled(1100, check(1, 1, 2)) + [check(4, 1, 2), check(2, 1, 2)]
+  plan = dofirst.cheapest_rejection(checks, keep_order_if_no_saving: true)
+  expect plan.saving.to_float() == 0.0 and plan.order.last_items(2) == [1101, 1100]
+}
+
+test "an empty list gives an empty plan" {
+  empty = Plan<i128> { order: [], finish_times: [], late: [], cost: 0, original_cost: 0, saving: 0 }
+  expect dofirst.least_waiting([], keep_order_if_no_saving: true) == empty
+  expect dofirst.least_lateness([], keep_order_if_no_saving: true) == empty
+  expect dofirst.fewest_missed_deadlines([], keep_order_if_no_saving: true) == empty
+
+  plan = dofirst.cheapest_rejection([], keep_order_if_no_saving: true)
+  expect plan.order == [] and plan.finish_times == [] and plan.late == []
+  expect "{plan.cost} {plan.original_cost} {plan.saving}" == "0 0 0"
+}
+
+test "a total that's too large is refused, though nothing could be saved" {
+  most = Int.max_value()
+  (long, vital) = ([(most, 0), (most, 0)], [(0, most), (0, most)])
+  expect dofirst.least_waiting(weighted(long), true) fails :total_duration
+  expect dofirst.least_waiting(weighted(vital), true) fails :total_importance
+  expect dofirst.least_lateness(due(long), true) fails :total_duration
+  expect dofirst.fewest_missed_deadlines(due(long), true) fails :total_duration
+  expect dofirst.cheapest_rejection(List.filled(2, check(most, 1, 1)), true) fails :total_duration
+}
+
+fn order_by(goal: fn([DueTask]) -> Plan<i128> fails dofirst.TooLarge) -> List<Int> {
+  goal(due([(1, 9), (1, 8)])).order
+}
+
+test "a goal can still be passed as a function of just its tasks" {
+  expect order_by(dofirst.least_lateness) == [1, 0]
+}
+
+// The ticket's plan for when nothing is saved: my order, replayed, at the usual plan's costs.
+// `deadlines` is empty for a goal that has none.
+fn replayed<Cost: Owned + Copy>(
+  usual: Plan<Cost>,
+  order: [Int],
+  durations: [Int],
+  deadlines: [Int] = [],
+) -> Plan<Cost> {
+  times = model.finish_times(durations, order)
+  late = order.filter(index => deadlines.get(index) is some(deadline) and times[index] > deadline)
+  Plan { ..usual, order, finish_times: times.map(time => Time(time)), late }
+}
+
+// Few long lists save nothing, so each short start of the list is tried.
+test "I get my order if nothing is saved, and otherwise the usual plan" (
+  drawn: List<(Small, Small, Deadline)>,
+) {
+  for size in 0..=min(drawn.size, 8) {
+    rows = drawn[..size]
+    mine = List.filled_by(size, index => index)
+    (durations, deadlines) = (rows.map(row => Int(row.0)), rows.map(row => Int(row.2)))
+
+    tasks = rows.map(row => WeightedTask { duration: row.0, importance: row.1 })
+    waiting = dofirst.least_waiting(tasks)
+    expect dofirst.least_waiting(tasks, true)
+      == if waiting.saving == 0 { replayed(waiting, mine, durations) } else { waiting }
+
+    dated = rows.map(row => DueTask { duration: row.0, deadline: row.2 })
+    lateness = dofirst.least_lateness(dated)
+    expect dofirst.least_lateness(dated, true)
+      == if lateness.saving == 0 {
+        replayed(lateness, mine, durations, deadlines)
+      } else {
+        lateness
+      }
+
+    missed = dofirst.fewest_missed_deadlines(dated)
+    expect dofirst.fewest_missed_deadlines(dated, true)
+      == if missed.saving == 0 { replayed(missed, mine, durations, deadlines) } else { missed }
+
+    checks = rows.map(row => check(row.0, row.1, 6))
+    rejection = dofirst.cheapest_rejection(checks)
+    expect dofirst.cheapest_rejection(checks, true)
+      == if "{rejection.saving}" == "0" { replayed(rejection, mine, durations) } else { rejection }
+  }
+}
