@@ -5,8 +5,13 @@ part of dofirst
 
 // Like `least_lateness`, but finds the best order that keeps every link. It takes any links, on a
 // list of any length.
-pub fn least_lateness_with_links(tasks: [DueTask], links: [Link]) -> Plan<i128>
-    fails TooLarge | LinkProblem {
+//
+// With `keep_order_if_no_saving`, a list that breaks a link is still made workable.
+pub fn least_lateness_with_links(
+  tasks: [DueTask],
+  links: [Link],
+  keep_order_if_no_saving: Bool = false,
+) -> Plan<i128> fails TooLarge | LinkProblem {
   // A list is only refused for the first of its problems.
   claim never panics
   claim terminates
@@ -45,19 +50,28 @@ pub fn least_lateness_with_links(tasks: [DueTask], links: [Link]) -> Plan<i128>
     }
   }
 
+  // If it's asked for and nothing is saved, the order is the caller's, made workable.
+  claim if succeeds and keep_order_if_no_saving and result.saving == 0 {
+    is_made_workable(result.order, tasks.size, links)
+  }
+
   // An empty list of links changes nothing.
-  claim if succeeds and links.is_empty() { result == least_lateness(tasks) }
+  claim if succeeds and links.is_empty() {
+    result == least_lateness(tasks, keep_order_if_no_saving)
+  }
 
   proof orders_keep_items(tasks)
   proof unlinked_list_is_workable(tasks)
-  if links.is_empty() { return least_lateness(tasks) }
+  if links.is_empty() { return least_lateness(tasks, keep_order_if_no_saving) }
   durations = tasks.map(task => task.duration)
   if not total_fits(durations) { fail :total_duration }
   original = workable_order(tasks.size, links)
 
-  order = by_tightened_deadline(tasks, links, original)
+  var order = by_tightened_deadline(tasks, links, original)
   cost = replay_lateness(arrange(tasks, order))
   original_cost = replay_lateness(arrange(tasks, original))
+  if keep_order_if_no_saving and cost == original_cost { order = original }
+
   finish_times = finish_times_of(durations, order)
   late = late_tasks(tasks, order, finish_times)
   proof worst_covers_finish_times(tasks, order, finish_times)

@@ -23,8 +23,13 @@ pub spec fn is_awaited(index: Int, among: [Int], links: [Link]) -> Bool {
 
 // Like `fewest_missed_deadlines`, but finds the best order that keeps every link. A late task only
 // comes before one that's on time if an on-time task waits for it, directly or through others.
-pub fn fewest_missed_deadlines_with_links(tasks: [DueTask], links: [Link]) -> Plan<i128>
-    fails TooLarge | LinkProblem {
+//
+// With `keep_order_if_no_saving`, a list that breaks a link is still made workable.
+pub fn fewest_missed_deadlines_with_links(
+  tasks: [DueTask],
+  links: [Link],
+  keep_order_if_no_saving: Bool = false,
+) -> Plan<i128> fails TooLarge | LinkProblem {
   // A list is only refused for the first of its problems.
   claim never panics
   claim terminates
@@ -52,10 +57,15 @@ pub fn fewest_missed_deadlines_with_links(tasks: [DueTask], links: [Link]) -> Pl
     }
   }
 
-  // The cost counts the late tasks, and they come last unless an on-time task waits for them.
-  claim if succeeds {
-    result.late.size == result.cost and holds_back_late_tasks(result.order, result.late, links)
-  }
+  // The cost counts the late tasks.
+  claim if succeeds { result.late.size == result.cost }
+
+  // If it's asked for and nothing is saved, the order is the caller's, made workable.
+  spec is_kept = succeeds and keep_order_if_no_saving and result.saving == 0
+  claim if is_kept { is_made_workable(result.order, tasks.size, links) }
+
+  // Otherwise the late tasks come last, unless an on-time task waits for them.
+  claim if succeeds and not is_kept { holds_back_late_tasks(result.order, result.late, links) }
 
   // No other order that keeps the links does better.
   claim if succeeds { result.saving >= 0 }
@@ -66,19 +76,26 @@ pub fn fewest_missed_deadlines_with_links(tasks: [DueTask], links: [Link]) -> Pl
   }
 
   // An empty list of links changes nothing.
-  claim if succeeds and links.is_empty() { result == fewest_missed_deadlines(tasks) }
+  claim if succeeds and links.is_empty() {
+    result == fewest_missed_deadlines(tasks, keep_order_if_no_saving)
+  }
 
   proof orders_keep_items(tasks)
   proof unlinked_list_is_workable(tasks)
-  if links.is_empty() { return fewest_missed_deadlines(tasks) }
+  if links.is_empty() {
+    return fewest_missed_deadlines(tasks, keep_order_if_no_saving)
+  }
+
   durations = tasks.map(task => task.duration)
   if not total_fits(durations) { fail :total_duration }
   original = workable_order(tasks.size, links)
   if tasks.size > max_linked_deadlines { fail :list_too_long(tasks.size) }
 
-  order = search_fewest_missed(tasks, links, proof_only(original))
+  var order = search_fewest_missed(tasks, links, proof_only(original))
   cost = replay_missed(arrange(tasks, order))
   original_cost = replay_missed(arrange(tasks, original))
+  if keep_order_if_no_saving and cost == original_cost { order = original }
+
   finish_times = finish_times_of(durations, order)
   late = late_tasks(tasks, order, finish_times)
   proof late_tasks_overrun(tasks, order, finish_times)

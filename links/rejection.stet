@@ -4,8 +4,13 @@ part of dofirst
 
 // Like `cheapest_rejection`, but finds the best order that keeps every link. It refuses a group of
 // more than `max_tangled_group` checks if one of them has links from two different checks.
-pub fn cheapest_rejection_with_links(checks: [Check], links: [Link]) -> Plan<Fraction>
-    fails TooLarge | LinkProblem {
+//
+// With `keep_order_if_no_saving`, a list that breaks a link is still made workable.
+pub fn cheapest_rejection_with_links(
+  checks: [Check],
+  links: [Link],
+  keep_order_if_no_saving: Bool = false,
+) -> Plan<Fraction> fails TooLarge | LinkProblem {
   // A list is only refused for the first of its problems.
   claim never panics except ["deep recursion", best_order_was_beaten]
   claim terminates
@@ -36,11 +41,18 @@ pub fn cheapest_rejection_with_links(checks: [Check], links: [Link]) -> Plan<Fra
       }
   }
 
+  // If it's asked for and nothing is saved, the order is the caller's, made workable.
+  claim if succeeds and keep_order_if_no_saving and result.saving.equals(0, 1) {
+    is_made_workable(result.order, checks.size, links)
+  }
+
   // An empty list of links changes nothing.
-  claim if succeeds and links.is_empty() { result == cheapest_rejection(checks) }
+  claim if succeeds and links.is_empty() {
+    result == cheapest_rejection(checks, keep_order_if_no_saving)
+  }
 
   proof unlinked_list_is_workable(checks)
-  if links.is_empty() { return cheapest_rejection(checks) }
+  if links.is_empty() { return cheapest_rejection(checks, keep_order_if_no_saving) }
   durations = checks.map(check => check.duration)
   if not total_fits(durations) { fail :total_duration }
   original = workable_order(checks.size, links)
@@ -52,7 +64,13 @@ pub fn cheapest_rejection_with_links(checks: [Check], links: [Link]) -> Plan<Fra
     outcomes_ignore_order(arranged(checks, original), checks)
   }
 
-  plan_checks(checks, durations, order, replay_checks(arrange(checks, original)))
+  var plan = plan_checks(checks, durations, order, replay_checks(arrange(checks, original)))
+  if keep_order_if_no_saving and plan.saving.numerator.is_zero() {
+    plan.order = original
+    plan.finish_times = finish_times_of(durations, plan.order)
+  }
+
+  plan
 }
 
 Tally is Run {

@@ -4,8 +4,13 @@ part of dofirst
 
 // Like `least_waiting`, but finds the best order that keeps every link. It refuses a group of more
 // than `max_tangled_group` tasks if one of them has links from two different tasks.
-pub fn least_waiting_with_links(tasks: [WeightedTask], links: [Link]) -> Plan<i128>
-    fails TooLarge | LinkProblem {
+//
+// With `keep_order_if_no_saving`, a list that breaks a link is still made workable.
+pub fn least_waiting_with_links(
+  tasks: [WeightedTask],
+  links: [Link],
+  keep_order_if_no_saving: Bool = false,
+) -> Plan<i128> fails TooLarge | LinkProblem {
   // A list is only refused for the first of its problems.
   spec is_too_long = tasks.sum(task => task.duration) > Int.max_value()
   claim never panics except [subtotal, best_order_was_beaten]
@@ -39,21 +44,28 @@ pub fn least_waiting_with_links(tasks: [WeightedTask], links: [Link]) -> Plan<i1
   // This is checked on every call. That no other order does better is only tested.
   claim if succeeds { result.saving >= 0 }
 
+  // If it's asked for and nothing is saved, the order is the caller's, made workable.
+  claim if succeeds and keep_order_if_no_saving and result.saving == 0 {
+    is_made_workable(result.order, tasks.size, links)
+  }
+
   // An empty list of links changes nothing.
-  claim if succeeds and links.is_empty() { result == least_waiting(tasks) }
+  claim if succeeds and links.is_empty() { result == least_waiting(tasks, keep_order_if_no_saving) }
 
   proof orders_keep_items(tasks)
   proof unlinked_list_is_workable(tasks)
-  if links.is_empty() { return least_waiting(tasks) }
+  if links.is_empty() { return least_waiting(tasks, keep_order_if_no_saving) }
   durations = tasks.map(task => task.duration)
   if not total_fits(durations) { fail :total_duration }
   if not total_fits(tasks.map(task => task.importance)) { fail :total_importance }
   original = workable_order(tasks.size, links)
 
-  order = best_by_ratio(tasks.map(task => WeightedRun.of(task)), links, proof_only(original))
+  var order = best_by_ratio(tasks.map(task => WeightedRun.of(task)), links, proof_only(original))
   cost = replay_waiting(arrange(tasks, order))
   original_cost = replay_waiting(arrange(tasks, original))
   if cost > original_cost { best_order_was_beaten() }
+  if keep_order_if_no_saving and cost == original_cost { order = original }
+
   finish_times = finish_times_of(durations, order)
   Plan { order, finish_times, late: [], cost, original_cost, saving: original_cost - cost }
 }

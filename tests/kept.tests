@@ -1,6 +1,8 @@
 // Asking to keep my order when nothing is saved.
 
 import dofirst { Chance, Check, DueTask, Plan, Time, WeightedTask }
+import random
+import ./linked_model { links_of }
 import ./model { Deadline, Small }
 
 fn due(pairs: [(Int, Int)]) -> List<DueTask> {
@@ -140,4 +142,74 @@ test "I get my order if nothing is saved, and otherwise the usual plan" (
     expect dofirst.cheapest_rejection(checks, true)
       == if "{rejection.saving}" == "0" { replayed(rejection, mine, durations) } else { rejection }
   }
+}
+
+test "a list that keeps its links is kept, until there's something to save" {
+  links = links_of([(1, 2)])
+  easy = dofirst.least_lateness_with_links(due([(3, 50), (4, 20), (2, 10)]), links, true)
+  expect easy.order == [0, 1, 2] and easy.finish_times == [3, 7, 9] and easy.late == []
+  expect easy.cost == 0 and easy.original_cost == 0 and easy.saving == 0
+
+  tight = dofirst.least_lateness_with_links(due([(3, 50), (4, 20), (2, 8)]), links, true)
+  expect tight.order == [1, 2, 0] and tight.finish_times == [9, 4, 6]
+  expect tight.cost == 0 and tight.original_cost == 1 and tight.saving == 1
+}
+
+test "a list that breaks a link is made workable, and changed no further" {
+  (tasks, links) = (due([(3, 50), (4, 40), (2, 30), (1, 20)]), links_of([(2, 0)]))
+  plan = dofirst.least_lateness_with_links(tasks, links, keep_order_if_no_saving: true)
+  expect plan.order == [1, 2, 0, 3] and plan.finish_times == [9, 4, 6, 10] and plan.saving == 0
+  expect dofirst.least_lateness_with_links(tasks, links).order == [3, 2, 1, 0]
+}
+
+test "with links, I get my order made workable if nothing is saved, and otherwise the usual plan" (
+  seed: u64,
+) {
+  var rng = random.new(seed)
+  for size in 2..=6 {
+    links = linked_model.random_links(edit rng, size)
+    mine = linked_model.made_workable(size, links)
+    durations = List.filled_by(size, _ => rng.below(4))
+
+    tasks = durations.map(duration => WeightedTask { duration, importance: rng.below(3) })
+    waiting = dofirst.least_waiting_with_links(tasks, links)
+    expect dofirst.least_waiting_with_links(tasks, links, true)
+      == if waiting.saving == 0 { replayed(waiting, mine, durations) } else { waiting }
+
+    dated = durations.map(duration => DueTask { duration, deadline: rng.below(3 * size) - 2 })
+    deadlines = dated.map(task => task.deadline)
+    lateness = dofirst.least_lateness_with_links(dated, links)
+    expect dofirst.least_lateness_with_links(dated, links, true)
+      == if lateness.saving == 0 {
+        replayed(lateness, mine, durations, deadlines)
+      } else {
+        lateness
+      }
+
+    missed = dofirst.fewest_missed_deadlines_with_links(dated, links)
+    expect dofirst.fewest_missed_deadlines_with_links(dated, links, true)
+      == if missed.saving == 0 { replayed(missed, mine, durations, deadlines) } else { missed }
+
+    checks = durations.map(duration => check(duration, rng.below(3), 2))
+    rejection = dofirst.cheapest_rejection_with_links(checks, links)
+    expect dofirst.cheapest_rejection_with_links(checks, links, true)
+      == if "{rejection.saving}" == "0" { replayed(rejection, mine, durations) } else { rejection }
+  }
+}
+
+test "a list that's beyond a limit is refused, though nothing could be saved" {
+  dated = due(List.filled(21, (1, 100)))
+  expect dofirst.fewest_missed_deadlines_with_links(
+    dated,
+    links_of([(0, 1)]),
+    true,
+  ) fails :list_too_long(21)
+
+  (tasks, checks) = (weighted(List.filled(17, (1, 1))), List.filled(17, check(1, 1, 2)))
+  funnel = links_of(List.filled_by(16, first => (first, 16)))
+  whole = dofirst.LargeGroup { size: 17, lowest_index: 0 }
+  expect dofirst.least_waiting_with_links(tasks, funnel, true) fails :group_too_large(group)
+    and group == whole
+  expect dofirst.cheapest_rejection_with_links(checks, funnel, true) fails :group_too_large(named)
+    and named == whole
 }

@@ -18,25 +18,26 @@ fn checks(durations: [Time]) -> List<Check> {
   durations.map(duration => Check { duration, rejects: Chance { times: 1, out_of: 2 } })
 }
 
-fn order_for(goal: Goal, durations: [Time], links: [Link]) -> List<Int> {
+fn order_for(goal: Goal, durations: [Time], links: [Link], keep: Bool = false) -> List<Int> {
   match goal {
-    :waiting => dofirst.least_waiting_with_links(weighted(durations), links).order
-    :lateness => dofirst.least_lateness_with_links(due(durations), links).order
-    :missed => dofirst.fewest_missed_deadlines_with_links(due(durations), links).order
-    :rejection => dofirst.cheapest_rejection_with_links(checks(durations), links).order
+    :waiting => dofirst.least_waiting_with_links(weighted(durations), links, keep).order
+    :lateness => dofirst.least_lateness_with_links(due(durations), links, keep).order
+    :missed => dofirst.fewest_missed_deadlines_with_links(due(durations), links, keep).order
+    :rejection => dofirst.cheapest_rejection_with_links(checks(durations), links, keep).order
   }
 }
 
 test "a circle is refused, unless there's an unknown index too" {
   goal = each(Goal.all)
   links = links_of([(3, 0), (3, 2), (2, 1), (1, 3)])
-  expect order_for(goal, [1, 1, 1, 1], links) fails :circle([1, 3, 2])
-  expect order_for(goal, [1, 1, 1, 1], links + links_of([(0, 4)])) fails :unknown_index(4)
+  keep = each(false, true)
+  expect order_for(goal, [1, 1, 1, 1], links, keep) fails :circle([1, 3, 2])
+  expect order_for(goal, [1, 1, 1, 1], links + links_of([(0, 4)]), keep) fails :unknown_index(4)
 }
 
 test "a total that's too large is refused before any link" {
   (most, links) = (Int.max_value(), links_of([(0, 9)]))
-  expect order_for(each(Goal.all), [most, 1], links) fails :total_duration
+  expect order_for(each(Goal.all), [most, 1], links, keep: each(false, true)) fails :total_duration
 
   vital = WeightedTask { duration: 1, importance: most }
   expect dofirst.least_waiting_with_links([vital, vital], links) fails :total_importance
@@ -59,4 +60,15 @@ test "an empty list of links gives the plan without links, ties included" {
   expect dofirst.fewest_missed_deadlines_with_links(dated, [])
     == dofirst.fewest_missed_deadlines(dated)
   expect dofirst.cheapest_rejection_with_links(chain, []) == dofirst.cheapest_rejection(chain)
+}
+
+test "my order is kept with an empty list of links too" {
+  tasks = [WeightedTask { duration: 2 }, WeightedTask { duration: 0, importance: 0 }]
+  dated = [DueTask { duration: 1, deadline: 9 }, DueTask { duration: 1, deadline: 8 }]
+  chain = [2, 0].map(duration => Check { duration, rejects: Chance { times: 0, out_of: 1 } })
+  (keep, order) = each((false, [1, 0]), (true, [0, 1]))
+  expect dofirst.least_waiting_with_links(tasks, [], keep).order == order
+  expect dofirst.least_lateness_with_links(dated, [], keep).order == order
+  expect dofirst.fewest_missed_deadlines_with_links(dated, [], keep).order == order
+  expect dofirst.cheapest_rejection_with_links(chain, [], keep).order == order
 }
