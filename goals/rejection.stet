@@ -98,6 +98,7 @@ pub fn cheapest_rejection(checks: [Check], keep_order_if_no_saving: Bool = false
 
   var plan = plan_checks(checks, durations, order, replay_checks(checks))
   if keep_order_if_no_saving and plan.saving.numerator.is_zero() {
+    proof no_saving_is_a_tie(plan.saving, checks, arranged(checks, plan.order))
     plan.order = listed_order(checks)
     plan.finish_times = finish_times_of(durations, plan.order)
   }

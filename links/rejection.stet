@@ -66,6 +66,7 @@ pub fn cheapest_rejection_with_links(
 
   var plan = plan_checks(checks, durations, order, replay_checks(arrange(checks, original)))
   if keep_order_if_no_saving and plan.saving.numerator.is_zero() {
+    proof no_saving_is_a_tie(plan.saving, arranged(checks, original), arranged(checks, plan.order))
     plan.order = original
     plan.finish_times = finish_times_of(durations, plan.order)
   }
