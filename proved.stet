@@ -1,7 +1,7 @@
 // What must never happen to a caller. These claims are worded without the goals' cost functions, so
-// that a slip in one of those can't hide.
+// that a slip in one of those can't hide. `keep` is whether the caller asks to keep their order.
 
-import ./dofirst { Check, DueTask, Link, WeightedTask }
+import ./dofirst { Check, DueTask, Fraction, Link, LinkProblem, Plan, WeightedTask }
 
 // True if this order finishes every task by its deadline.
 spec fn meets_every_deadline(queue: [DueTask]) -> Bool {
@@ -9,10 +9,10 @@ spec fn meets_every_deadline(queue: [DueTask]) -> Bool {
 }
 
 // No deadline is missed if some order would have met them all.
-pub proof fn no_needless_miss(tasks: [DueTask], other: [DueTask]) {
+pub proof fn no_needless_miss(tasks: [DueTask], other: [DueTask], keep: Bool) {
   require is_permutation(other, tasks), meets_every_deadline(other)
-  claim if dofirst.fewest_missed_deadlines(tasks) returns plan { plan.late.is_empty() }
-  claim if dofirst.least_lateness(tasks) returns plan { plan.late.is_empty() }
+  claim if dofirst.fewest_missed_deadlines(tasks, keep) returns plan { plan.late.is_empty() }
+  claim if dofirst.least_lateness(tasks, keep) returns plan { plan.late.is_empty() }
 
   meeting_deadlines_is_free(other)
 }
@@ -26,14 +26,14 @@ proof fn meeting_deadlines_is_free(queue: [DueTask]) {
 }
 
 // No lateness is reported unless some task really is that late.
-pub proof fn no_lateness_is_made_up(tasks: [DueTask]) {
-  claim if dofirst.least_lateness(tasks) returns plan {
+pub proof fn no_lateness_is_made_up(tasks: [DueTask], keep: Bool) {
+  claim if dofirst.least_lateness(tasks, keep) returns plan {
     plan.cost == 0 or any index in plan.late {
       plan.finish_times[index] - tasks[index].deadline == plan.cost
     }
   }
 
-  if dofirst.least_lateness(tasks) returns plan {
+  if dofirst.least_lateness(tasks, keep) returns plan {
     some_task_is_worst(tasks, plan.order, plan.finish_times, tasks.size)
   }
 }
@@ -52,12 +52,12 @@ proof fn some_task_is_worst(tasks: [DueTask], order: [Int], times: [dofirst.Time
 }
 
 // The reported waiting is what a caller gets by adding up the reported finishing times.
-pub proof fn no_waiting_is_hidden(tasks: [WeightedTask]) {
-  claim if dofirst.least_waiting(tasks) returns plan {
+pub proof fn no_waiting_is_hidden(tasks: [WeightedTask], keep: Bool) {
+  claim if dofirst.least_waiting(tasks, keep) returns plan {
     plan.cost == plan.order.sum(index => tasks[index].importance * plan.finish_times[index])
   }
 
-  if dofirst.least_waiting(tasks) returns plan {
+  if dofirst.least_waiting(tasks, keep) returns plan {
     waiting_adds_up(tasks, plan.order, plan.finish_times, tasks.size)
   }
 }
@@ -94,13 +94,13 @@ spec fn time_charged(chain: [Check], turns: Int) -> Int {
 }
 
 // Each check's duration counts toward the expected time exactly as often as the check is reached.
-pub proof fn no_check_is_free(checks: [Check]) {
-  claim if dofirst.cheapest_rejection(checks) returns plan {
+pub proof fn no_check_is_free(checks: [Check], keep: Bool) {
+  claim if dofirst.cheapest_rejection(checks, keep) returns plan {
     chain = dofirst.arranged(checks, plan.order)
     plan.cost.equals(time_charged(chain, chain.size), rolls_reaching(chain, 0))
   }
 
-  if dofirst.cheapest_rejection(checks) returns plan {
+  if dofirst.cheapest_rejection(checks, keep) returns plan {
     chain = dofirst.arranged(checks, plan.order)
     every_roll_starts(chain, 0)
     charges_add_up(chain)
@@ -139,13 +139,13 @@ proof fn charges_add_up(chain: [Check]) {
 }
 
 // Stopping early is never reported to take longer than running every check.
-pub proof fn rejecting_never_costs_more(checks: [Check]) {
-  claim if dofirst.cheapest_rejection(checks) returns plan {
+pub proof fn rejecting_never_costs_more(checks: [Check], keep: Bool) {
+  claim if dofirst.cheapest_rejection(checks, keep) returns plan {
     plan.cost.is_at_most(checks.sum(check => check.duration), 1)
   }
 
   no_outcome_takes_longer(checks)
-  if dofirst.cheapest_rejection(checks) returns plan {
+  if dofirst.cheapest_rejection(checks, keep) returns plan {
     total = checks.sum(check => check.duration)
     bound_carries_over(plan.cost, dofirst.time_spent(checks), dofirst.outcomes(checks), total)
   }
@@ -184,25 +184,26 @@ pub proof fn no_early_start(
   due: [DueTask],
   checks: [Check],
   links: [Link],
+  keep: Bool,
 ) {
-  claim if dofirst.least_waiting_with_links(weighted, links) returns plan {
+  claim if dofirst.least_waiting_with_links(weighted, links, keep) returns plan {
     nothing_starts_early(plan.finish_times, weighted.map(task => task.duration), links)
   }
 
-  claim if dofirst.least_lateness_with_links(due, links) returns plan {
+  claim if dofirst.least_lateness_with_links(due, links, keep) returns plan {
     nothing_starts_early(plan.finish_times, due.map(task => task.duration), links)
   }
 
-  claim if dofirst.fewest_missed_deadlines_with_links(due, links) returns plan {
+  claim if dofirst.fewest_missed_deadlines_with_links(due, links, keep) returns plan {
     nothing_starts_early(plan.finish_times, due.map(task => task.duration), links)
   }
 
-  claim if dofirst.cheapest_rejection_with_links(checks, links) returns plan {
+  claim if dofirst.cheapest_rejection_with_links(checks, links, keep) returns plan {
     nothing_starts_early(plan.finish_times, checks.map(check => check.duration), links)
   }
 
   // For each goal, this follows from its order keeping the links.
-  if dofirst.least_waiting_with_links(weighted, links) returns plan {
+  if dofirst.least_waiting_with_links(weighted, links, keep) returns plan {
     kept_links_delay_starts(
       plan.order,
       plan.finish_times,
@@ -211,15 +212,15 @@ pub proof fn no_early_start(
     )
   }
 
-  if dofirst.least_lateness_with_links(due, links) returns plan {
+  if dofirst.least_lateness_with_links(due, links, keep) returns plan {
     kept_links_delay_starts(plan.order, plan.finish_times, due.map(task => task.duration), links)
   }
 
-  if dofirst.fewest_missed_deadlines_with_links(due, links) returns plan {
+  if dofirst.fewest_missed_deadlines_with_links(due, links, keep) returns plan {
     kept_links_delay_starts(plan.order, plan.finish_times, due.map(task => task.duration), links)
   }
 
-  if dofirst.cheapest_rejection_with_links(checks, links) returns plan {
+  if dofirst.cheapest_rejection_with_links(checks, links, keep) returns plan {
     kept_links_delay_starts(
       plan.order,
       plan.finish_times,
@@ -252,14 +253,118 @@ proof fn kept_links_delay_starts(
 }
 
 // No deadline is missed if some order that keeps the links would have met them all.
-pub proof fn no_needless_miss_with_links(tasks: [DueTask], links: [Link], other: [Int]) {
+pub proof fn no_needless_miss_with_links(
+  tasks: [DueTask],
+  links: [Link],
+  other: [Int],
+  keep: Bool,
+) {
   require dofirst.is_workable(other, tasks.size, links)
   require meets_every_deadline(dofirst.arranged(tasks, other))
-  claim if dofirst.fewest_missed_deadlines_with_links(tasks, links) returns plan {
+  claim if dofirst.fewest_missed_deadlines_with_links(tasks, links, keep) returns plan {
     plan.late.is_empty()
   }
 
-  claim if dofirst.least_lateness_with_links(tasks, links) returns plan { plan.late.is_empty() }
+  claim if dofirst.least_lateness_with_links(tasks, links, keep) returns plan {
+    plan.late.is_empty()
+  }
 
   meeting_deadlines_is_free(dofirst.arranged(tasks, other))
+}
+
+// True if asking to keep the order changed no cost, and changed nothing at all if there's a saving.
+spec fn loses_nothing(asked: Plan<i128>, usual: Plan<i128>) -> Bool {
+  asked.cost == usual.cost
+    and asked.original_cost == usual.original_cost
+    and asked.saving == usual.saving
+    and (usual.saving == 0 or asked == usual)
+}
+
+spec fn loses_no_time(asked: Plan<Fraction>, usual: Plan<Fraction>) -> Bool {
+  asked.cost == usual.cost
+    and asked.original_cost == usual.original_cost
+    and asked.saving == usual.saving
+    and (usual.saving.equals(0, 1) or asked == usual)
+}
+
+// Asking to keep the order never gives up a saving, or changes a refusal.
+pub proof fn no_loss_from_asking(weighted: [WeightedTask], due: [DueTask], checks: [Check]) {
+  claim if dofirst.least_waiting(weighted) returns usual {
+    dofirst.least_waiting(weighted, true) returns asked and loses_nothing(asked, usual)
+  }
+
+  claim if dofirst.least_waiting(weighted) fails usual {
+    dofirst.least_waiting(weighted, true) fails asked and asked == usual
+  }
+
+  claim if dofirst.least_lateness(due) returns usual {
+    dofirst.least_lateness(due, true) returns asked and loses_nothing(asked, usual)
+  }
+
+  claim if dofirst.least_lateness(due) fails usual {
+    dofirst.least_lateness(due, true) fails asked and asked == usual
+  }
+
+  claim if dofirst.fewest_missed_deadlines(due) returns usual {
+    dofirst.fewest_missed_deadlines(due, true) returns asked and loses_nothing(asked, usual)
+  }
+
+  claim if dofirst.fewest_missed_deadlines(due) fails usual {
+    dofirst.fewest_missed_deadlines(due, true) fails asked and asked == usual
+  }
+
+  claim if dofirst.cheapest_rejection(checks) returns usual {
+    dofirst.cheapest_rejection(checks, true) returns asked and loses_no_time(asked, usual)
+  }
+
+  claim if dofirst.cheapest_rejection(checks) fails usual {
+    dofirst.cheapest_rejection(checks, true) fails asked and asked == usual
+  }
+}
+
+// Asking to keep the order never gives up a saving, or changes a refusal.
+pub proof fn no_loss_from_asking_with_links(
+  weighted: [WeightedTask],
+  due: [DueTask],
+  checks: [Check],
+  links: [Link],
+) {
+  claim if dofirst.least_waiting_with_links(weighted, links) returns usual {
+    dofirst.least_waiting_with_links(weighted, links, true) returns asked
+      and loses_nothing(asked, usual)
+  }
+
+  claim if dofirst.least_waiting_with_links(weighted, links) fails LinkProblem(usual) {
+    dofirst.least_waiting_with_links(weighted, links, true) fails LinkProblem(asked)
+      and asked == usual
+  }
+
+  claim if dofirst.least_lateness_with_links(due, links) returns usual {
+    dofirst.least_lateness_with_links(due, links, true) returns asked
+      and loses_nothing(asked, usual)
+  }
+
+  claim if dofirst.least_lateness_with_links(due, links) fails LinkProblem(usual) {
+    dofirst.least_lateness_with_links(due, links, true) fails LinkProblem(asked) and asked == usual
+  }
+
+  claim if dofirst.fewest_missed_deadlines_with_links(due, links) returns usual {
+    dofirst.fewest_missed_deadlines_with_links(due, links, true) returns asked
+      and loses_nothing(asked, usual)
+  }
+
+  claim if dofirst.fewest_missed_deadlines_with_links(due, links) fails LinkProblem(usual) {
+    dofirst.fewest_missed_deadlines_with_links(due, links, true) fails LinkProblem(asked)
+      and asked == usual
+  }
+
+  claim if dofirst.cheapest_rejection_with_links(checks, links) returns usual {
+    dofirst.cheapest_rejection_with_links(checks, links, true) returns asked
+      and loses_no_time(asked, usual)
+  }
+
+  claim if dofirst.cheapest_rejection_with_links(checks, links) fails LinkProblem(usual) {
+    dofirst.cheapest_rejection_with_links(checks, links, true) fails LinkProblem(asked)
+      and asked == usual
+  }
 }
