@@ -368,3 +368,71 @@ pub proof fn no_loss_from_asking_with_links(
       and asked == usual
   }
 }
+
+// If asked, a list that already meets every deadline is never shuffled, and nothing is made late.
+pub proof fn no_shuffle_on_an_easy_day(tasks: [DueTask]) {
+  require meets_every_deadline(tasks)
+  claim if dofirst.fewest_missed_deadlines(tasks, true) returns plan {
+    moves_nothing(plan.order) and plan.late.is_empty()
+  }
+
+  claim if dofirst.least_lateness(tasks, true) returns plan {
+    moves_nothing(plan.order) and plan.late.is_empty()
+  }
+
+  meeting_deadlines_is_free(tasks)
+}
+
+spec fn moves_nothing(order: [Int]) -> Bool {
+  every turn, index in order { index == turn }
+}
+
+// If asked, a list that keeps its own links is never shuffled for a saving of 0.
+pub proof fn no_needless_shuffle_with_links(
+  weighted: [WeightedTask],
+  due: [DueTask],
+  checks: [Check],
+  links: [Link],
+) {
+  require every link in links { 0 <= link.first < link.second }
+  claim if dofirst.least_waiting_with_links(weighted, links, true) returns plan
+      and plan.saving == 0 {
+    moves_nothing(plan.order)
+  }
+
+  claim if dofirst.least_lateness_with_links(due, links, true) returns plan and plan.saving == 0 {
+    moves_nothing(plan.order)
+  }
+
+  claim if dofirst.fewest_missed_deadlines_with_links(due, links, true) returns plan
+      and plan.saving == 0 {
+    moves_nothing(plan.order)
+  }
+
+  claim if dofirst.cheapest_rejection_with_links(checks, links, true) returns plan
+      and plan.saving.equals(0, 1) {
+    moves_nothing(plan.order)
+  }
+
+  prove every order: List<Int> {
+    if dofirst.is_made_workable(order, order.size, links) { moves_nothing(order) }
+  } by {
+    workable_list_stays(order, links, order.size)
+  }
+}
+
+proof fn workable_list_stays(order: [Int], links: [Link], turns: Int) {
+  require dofirst.is_made_workable(order, order.size, links), 0 <= turns <= order.size
+  require every link in links { 0 <= link.first < link.second }
+  decreases turns
+  claim moves_nothing(order[..turns])
+
+  if turns > 0 {
+    last = turns - 1
+    done = order[..last]
+    workable_list_stays(order, links, last)
+    prove every index in 0..last { done.has(index) } by { prove done[index] == index }
+    prove dofirst.is_ready(last, done, links)
+    prove order[last] == last
+  }
+}
