@@ -48,7 +48,7 @@ Missed: 1, down from 2
 |-|-|
 | `order` | Each task's index in your list, in the order to do them |
 | `finish_times` | When each task finishes, by its index. For a check, that's if all those before it pass |
-| `late` | The indexes of the tasks that miss their deadlines. `fewest_missed_deadlines` puts these last in `order`, unless links prevent it |
+| `late` | The indexes of the tasks that miss their deadlines. `fewest_missed_deadlines` puts these last in `order`, unless links prevent it or your order is kept |
 | `cost`, `original_cost` | What the new order costs, and what yours did |
 | `saving` | The difference between them |
 
@@ -106,26 +106,56 @@ A call fails with `TooLarge` as above, or else with the first `LinkProblem` that
 
 | `LinkProblem` | What it holds |
 |-|-|
-| `:unknown_index(index)` | The first index in your links that isn't in the list |
+| `:unknown_index(index)` | The first index that isn't in the list, reading the links as you gave them |
 | `:circle(tasks)` | The tasks of one circle, each once, following the links from its lowest index. A task that's linked to itself is a circle |
 | `:list_too_long(size)` | The size of a list that's over the limit of 20 |
 | `:group_too_large(group)` | The `size` and `lowest_index` of a group that's over the limit of 16. Of several, it's the one with the lowest index |
 
 As one chain, as one task that the rest wait for, or as jobs of four steps, 100,000 tasks or 10,000 checks in thousandths usually take about a tenth of a second. A chain of checks can take longer, as its exact ratios grow: the slowest 10,000 that have been tried take 2 seconds, and 100,000 random ones took 20. A list of 20 deadlines takes 0.2 seconds. A group of 16 takes up to about 5 ms, or 25 ms for checks, so thousands of such groups add up.
 
+## Keeping your order when nothing is saved
+A plan follows its goal's rule even if your list was just as good, so it may shuffle the tasks, and change which are late, for a saving of 0. To stop that, pass `keep_order_if_no_saving: true` to any of the eight functions, as its last argument.
+
+```stet
+import local/dofirst { DueTask }
+
+fn main() {
+  tasks = [
+    DueTask { duration: 10, deadline: 100 },
+    DueTask { duration: 5, deadline: 30 },
+    DueTask { duration: 20, deadline: 60 },
+  ]
+
+  usual = dofirst.fewest_missed_deadlines(tasks)
+  kept = dofirst.fewest_missed_deadlines(tasks, keep_order_if_no_saving: true)
+  Console.print("As usual: {usual.order}, which saves {usual.saving}")
+  Console.print("If asked: {kept.order}, which saves {kept.saving}")
+}
+```
+```text
+As usual: [1, 2, 0], which saves 0
+If asked: [0, 1, 2], which saves 0
+```
+
+- If the saving is exactly 0, the order is 0, 1, 2 and so on, and the finishing times and late tasks are that order's. This comes before the rules for ties, for putting tasks that take no time first, and for putting late tasks last.
+- Links are always kept. So if nothing is saved and your list breaks a link, you get your order made workable, which is the one that `original_cost` measures.
+- If anything is saved, however little, you get the usual plan.
+- A list is refused just as if you hadn't asked.
+- Asking adds at most a few passes over the list.
+
 ## What's proved without links
-For each of the four goals, and every list:
+For each of the four goals, and every list, whether or not you ask to keep your order:
 - No other order of the same tasks has a lower cost, so the saving is never negative.
 - Every task is in the order exactly once, including the late ones.
 - The finishing times, both costs and the saving are exactly those of a replay.
 - The plan's `cost` is what the table of goals says, worked out a second way from the plan's finishing times, or for checks, from how often each is reached.
-- `late` has just the tasks that finish after their deadlines, and is empty if any order would meet them all. `fewest_missed_deadlines` puts them last, and its cost is their number.
+- `late` has just the tasks that finish after their deadlines, and is empty if any order would meet them all. The cost of `fewest_missed_deadlines` is their number, and it puts them last unless your order is kept.
 - A call always ends, and fails just when a total is too large. The failure names that total, or the durations if both are.
 - A call never panics.
 
-`least_waiting`, `least_lateness` and `cheapest_rejection` return exactly the order of their rule, with ties in their original order. For the two ratios, tasks that take no time come first.
+Unless your order is kept, `least_waiting`, `least_lateness` and `cheapest_rejection` return exactly the order of their rule, with ties in their original order. For the two ratios, tasks that take no time come first.
 
-`fewest_missed_deadlines` does the on-time tasks by deadline, and then the late ones by deadline, with ties in their original order. It never sets a task aside while keeping one that's due no later and is either longer, or as long and listed after it.
+Unless your order is kept, `fewest_missed_deadlines` does the on-time tasks by deadline, and then the late ones by deadline, with ties in their original order. It never sets a task aside while keeping one that's due no later and is either longer, or as long and listed after it.
 
 Every `Fraction` is in lowest terms.
 
@@ -145,7 +175,7 @@ The claims are at the top of those functions in goals/, under `Fraction` in frac
 - How a `TooLarge` prints, and which numbers `Time.of` and `Importance.of` accept.
 
 ## What's proved with links
-For each of the four goals, every list and any links:
+For each of the four goals, every list and any links, whether or not you ask to keep your order:
 - No task comes before one that it has to wait for, or starts before that one's reported finishing time.
 - Every task is in the order exactly once.
 - The finishing times, the late tasks, both costs and the saving are exactly those of a replay, and the original cost is that of your order made workable.
@@ -156,7 +186,7 @@ For least lateness and fewest missed deadlines:
 - No other order that keeps the links has a lower cost, so the saving is never negative. No task is late if such an order would meet every deadline.
 - A call never panics.
 
-For fewest missed deadlines, the cost is the number of late tasks. A late task only comes before an on-time one if that one, or a task between them, waits for it.
+For fewest missed deadlines, the cost is the number of late tasks. Unless your order is kept, a late task only comes before an on-time one if that one, or a task between them, waits for it.
 
 The claims are at the top of the four functions in links/, and in proved.stet. They stop where those without links do.
 
@@ -168,3 +198,16 @@ The claims are at the top of the four functions in links/, and in proved.stet. T
 - That of several groups over the limit, the lowest is named.
 - How a `LinkProblem` prints.
 - That long lists take seconds at most, by test/linked.stet.
+
+## What's proved about keeping your order
+Besides the above, for each of the four goals, with or without links, when you ask:
+- If the saving is exactly 0, the order is yours made workable. That's 0, 1, 2 and so on if your list breaks no link.
+- If anything is saved, the whole plan is the one that you'd get without asking.
+- Both costs and the saving are always those that you'd get without asking.
+- The same lists are refused, with the same failures.
+
+Without links, a list that already meets every deadline stays as it is, and nothing is late.
+
+The claims are at the top of the eight functions, and at the end of proved.stet. For least waiting and cheapest rejection with links, they suppose that the checks made on every call pass. For those two, it's still only tested that a saving of 0 means that no better order exists.
+
+**Only tested:** That asking adds little time, by test/kept.stet, on up to a million tasks or 100,000 checks.

@@ -24,7 +24,8 @@ pub spec fn is_awaited(index: Int, among: [Int], links: [Link]) -> Bool {
 // Like `fewest_missed_deadlines`, but finds the best order that keeps every link. A late task only
 // comes before one that's on time if an on-time task waits for it, directly or through others.
 //
-// With `keep_order_if_no_saving`, a list that breaks a link is still made workable.
+// `keep_order_if_no_saving` comes before that, but a list that breaks a link is still made
+// workable.
 pub fn fewest_missed_deadlines_with_links(
   tasks: [DueTask],
   links: [Link],
