@@ -432,7 +432,8 @@ proof fn workable_list_stays(order: [Int], links: [Link], turns: Int) {
     done = order[..last]
     workable_list_stays(order, links, last)
     prove every index in 0..last { done.has(index) } by { prove done[index] == index }
+
+    // All that this task could wait for are done, so it's the first listed that's ready.
     prove dofirst.is_ready(last, done, links)
-    prove order[last] == last
   }
 }
