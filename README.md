@@ -149,11 +149,11 @@ For each of the four goals, and every list, whether or not you ask to keep your 
 - Every task is in the order exactly once, including the late ones.
 - The finishing times, both costs and the saving are exactly those of a replay.
 - The plan's `cost` is what the table of goals says, worked out a second way from the plan's finishing times, or for checks, from how often each is reached.
-- `late` has just the tasks that finish after their deadlines, and is empty if any order would meet them all. The cost of `fewest_missed_deadlines` is their number, and it puts them last unless your order is kept.
+- `late` has just the tasks that finish after their deadlines, and is empty if some order would meet them all. The cost of `fewest_missed_deadlines` is their number, and it puts them last unless your order is kept.
 - A call always ends, and fails just when a total is too large. The failure names that total, or the durations if both are.
 - A call never panics.
 
-Unless your order is kept, `least_waiting`, `least_lateness` and `cheapest_rejection` return exactly the order of their rule, with ties in their original order. For the two ratios, tasks that take no time come first.
+Your order is only kept if you ask and the saving is exactly 0. Otherwise `least_waiting`, `least_lateness` and `cheapest_rejection` return exactly the order of their rule, with ties in their original order. For the two ratios, tasks that take no time come first.
 
 Unless your order is kept, `fewest_missed_deadlines` does the on-time tasks by deadline, and then the late ones by deadline, with ties in their original order. It never sets a task aside while keeping one that's due no later and is either longer, or as long and listed after it.
 
@@ -190,14 +190,14 @@ For fewest missed deadlines, the cost is the number of late tasks. Unless your o
 
 The claims are at the top of the four functions in links/, and in proved.stet. They stop where those without links do.
 
-**Checked on every call:** For least waiting and cheapest rejection, that the saving isn't negative, and for least waiting, that the totals of a part of the list fit in an Int. Only a bug could fail those checks, which would panic. It's proved that nothing else in those calls does.
+**Checked on every call:** For least waiting and cheapest rejection, that the saving isn't negative, and for least waiting, that the totals of a part of the list fit in an Int. Only a bug could make either false, and the call would then panic. It's proved that those calls have no other panic. All that's proved about them, here and below, is for calls that don't panic in this way.
 
 **Only tested:**
 - **That no other order does better, for least waiting and cheapest rejection.** They search each group that isn't a tree, and then use Horn's rule for trees (links/ratios.stet). They're compared with every order of up to 7 tasks, and with a separate exact search on lists of up to 24.
 - That repeating or reordering links changes no plan and no circle.
 - That of several groups over the limit, the lowest is named.
 - How a `LinkProblem` prints.
-- That long lists take seconds at most, by test/linked.stet.
+- That 100,000 tasks, or 10,000 checks in thousandths, take seconds at most, as trees or as jobs of four steps, by test/linked.stet. Other lists can take much longer: 100,000 tasks in groups of 16 have taken 49 seconds, and a chain of 100,000 checks 5 minutes (REVIEWS.md).
 
 ## What's proved about keeping your order
 Besides the above, for each of the four goals, with or without links, when you ask:
@@ -205,9 +205,8 @@ Besides the above, for each of the four goals, with or without links, when you a
 - If anything is saved, the whole plan is the one that you'd get without asking.
 - Both costs and the saving are always those that you'd get without asking.
 - The same lists are refused, with the same failures.
+- A list without links that already meets every deadline stays as it is, and nothing is late.
 
-Without links, a list that already meets every deadline stays as it is, and nothing is late.
+The claims are at the top of the eight functions, and at the end of proved.stet. For least waiting and cheapest rejection with links, it's only tested that no better order exists when the saving is 0.
 
-The claims are at the top of the eight functions, and at the end of proved.stet. For least waiting and cheapest rejection with links, they suppose that the checks made on every call pass. For those two, it's still only tested that a saving of 0 means that no better order exists.
-
-**Only tested:** That asking adds little time, by test/kept.stet, on up to a million tasks or 100,000 checks.
+**Only tested:** That asking adds little time, by test/kept.stet, on up to a million tasks or 100,000 checks. For least waiting and cheapest rejection with links, the lists are a tenth as long.
