@@ -1,7 +1,7 @@
 # Notes
 
 ## Open questions about the spec
-- **What if I ask to keep my order, nothing is saved, and my list breaks one of its own links?** The ticket says that the order is then 0, 1, 2 and so on, but rule 7 forbids that. So I get my order made workable, which is the one that the saving is measured from. For least waiting, durations of 1, 2 and 9, with task 2 before task 0, give the order 1, 2, 0.
+None.
 
 ## Rules that must always hold
 1. No other order of my tasks that keeps my links does better on the goal that I chose.
