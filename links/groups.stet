@@ -25,10 +25,29 @@ pub spec fn is_group(members: [Int], links: [Link]) -> Bool {
     and every link in links { members.has(link.first) == members.has(link.second) }
 }
 
+// True if links lead from `first` to `second` through at least one other task, and at most `most`.
+pub spec fn leads_through(first: Int, second: Int, links: [Link], most: Int) -> Bool {
+  decreases most
+
+  most > 0 and any last in links {
+    last.second == second
+      and (is_linked(first, last.first, links) or leads_through(first, last.first, links, most - 1))
+  }
+}
+
+pub spec fn is_implied(link: Link, links: [Link]) -> Bool {
+  any most: Int { leads_through(link.first, link.second, links, most) }
+}
+
+// True if the task has links from two different tasks, and neither link is implied.
 pub spec fn has_two_leaders(index: Int, links: [Link]) -> Bool {
   any a in links {
     any b in links {
-      a.second == index and b.second == index and a.first != b.first
+      a.second == index
+        and b.second == index
+        and a.first != b.first
+        and not is_implied(a, links)
+        and not is_implied(b, links)
     }
   }
 }
@@ -44,7 +63,7 @@ pub spec fn is_too_large(group: LargeGroup, links: [Link]) -> Bool {
   }
 }
 
-// True if each task with links from two others is in a group of at most 16.
+// True if each task that has two leaders is in a group of at most 16.
 pub spec fn are_groups_plannable(size: Int, links: [Link]) -> Bool {
   every index in 0..size {
     if has_two_leaders(index, links) { is_in_small_group(index, links) }

@@ -1,6 +1,7 @@
 // Links that other links already imply.
 
 import dofirst { Chance, Check, LargeGroup, Link, WeightedTask }
+import random
 import ./linked_model { links_of }
 
 fn unit_tasks(count: Size) -> List<WeightedTask> {
@@ -40,4 +41,69 @@ test "a group of 17 is refused until one of a task's two links is implied" {
   expect dofirst.least_waiting_with_links(unit_tasks(17), links) fails :group_too_large(group)
     and group == LargeGroup { size: 17, lowest_index: 0 }
   expect dofirst.least_waiting_with_links(unit_tasks(17), links + links_of([(1, 2)])).cost == 153
+}
+
+// Returns two trees, bushy or deep, with up to two more links in each that may tangle it.
+fn nearly_trees(edit rng: random.Rng, size: Int) -> List<Link> {
+  var pairs = List<(Int, Int)>()
+  middle = 2 + rng.below(size - 3)
+  for (start, end) in [(0, middle), (middle, size)] {
+    reach = [1, 2, 5, size][rng.below(4)]
+    for second in start + 1..end {
+      pairs.push((second - 1 - rng.below(min(reach, second - start)), second))
+    }
+
+    for _ in 0..rng.below(3) {
+      second = start + 1 + rng.below(end - start - 1)
+      pairs.push((start + rng.below(second - start), second))
+    }
+  }
+
+  linked_model.scrambled(edit rng, size, pairs)
+}
+
+// Each goal's two costs, or the group that it refuses.
+type Answer = costs(Text) | refused(LargeGroup)
+
+fn answers(checks: [Check], links: [Link]) -> List<Answer> {
+  tasks =
+    checks.map(check => WeightedTask { duration: check.duration, importance: check.rejects.times })
+  waiting: Answer = {
+    plan = dofirst.least_waiting_with_links(tasks, links)
+    :costs("{plan.cost} {plan.original_cost}")
+  } catch :group_too_large(group) {
+    :refused(group)
+  }
+
+  rejection: Answer = {
+    plan = dofirst.cheapest_rejection_with_links(checks, links)
+    :costs("{plan.cost} {plan.original_cost}")
+  } catch :group_too_large(group) {
+    :refused(group)
+  }
+
+  [waiting, rejection]
+}
+
+test "implied links change no refusal and neither cost, wherever they're listed" (seed: u64) {
+  var rng = random.new(seed)
+  size = 17 + rng.below(30)
+  checks = List.filled_by(size, _ => Check {
+    duration: rng.below(20),
+    rejects: Chance { times: rng.below(8), out_of: 20 },
+  })
+
+  links = nearly_trees(edit rng, size)
+  expected = answers(checks, links)
+  for answer in expected {
+    match linked_model.refused_group(size, links) {
+      some(group) => expect answer == :refused(group)
+      none => expect answer is :costs(_)
+    }
+  }
+
+  for one_in in [1, 3, 30] {
+    implied = linked_model.implied_by(size, links).filter(_ => rng.below(one_in) == 0)
+    expect answers(checks, linked_model.restated(edit rng, links + implied)) == expected
+  }
 }

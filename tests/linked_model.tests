@@ -1,6 +1,6 @@
 // What the tests of links share. It's written from the ticket, and calls nothing in the package.
 
-import dofirst { Link }
+import dofirst { LargeGroup, Link }
 import random
 
 pub fn links_of(pairs: [(Int, Int)]) -> List<Link> {
@@ -44,7 +44,7 @@ pub fn all_orders(size: Int, links: [Link]) -> List<List<Int>> {
 expect all_orders(3, links_of([(2, 0)])) == [[1, 2, 0], [2, 0, 1], [2, 1, 0]]
 
 // Renumbers the tasks at random, so that links point both ways in the list.
-fn scrambled(edit rng: random.Rng, size: Int, pairs: [(Int, Int)]) -> List<Link> {
+pub fn scrambled(edit rng: random.Rng, size: Int, pairs: [(Int, Int)]) -> List<Link> {
   var indexes = List.filled_by(size, index => index)
   rng.shuffle(edit indexes)
   links_of(pairs.map(((first, second)) => (indexes[first], indexes[second])))
@@ -114,4 +114,42 @@ pub fn least_cost(size: Int, links: [Link], step: fn([Int], Int) -> i128) -> i12
   }
 
   costs.values()[0]
+}
+
+// Returns a link for each pair of tasks that these links lead between, through at least one other.
+pub fn implied_by(size: Int, links: [Link]) -> List<Link> {
+  var leads = List.filled(size, List.filled(size, false)), implied = Set<Link>()
+  for link in links { leads[link.first][link.second] = true }
+  for between in 0..size {
+    for first in 0..size {
+      for second in 0..size {
+        if leads[first][between] and leads[between][second] {
+          leads[first][second] = true
+          implied.add(Link { first, second })
+        }
+      }
+    }
+  }
+
+  implied.keys()
+}
+
+expect implied_by(4, links_of([(2, 0), (0, 1), (2, 1), (3, 1)])) == links_of([(2, 1)])
+
+// Returns the lowest group of more than 16 in which, with the implied links left out, a task still
+// has links from two different tasks.
+pub fn refused_group(size: Int, links: [Link]) -> LargeGroup? {
+  var lowest = List.filled_by(size, index => index)
+  for link in links {
+    (a, b) = (lowest[link.first], lowest[link.second])
+    lowest = lowest.map(each => if each == max(a, b) { min(a, b) } else { each })
+  }
+
+  needed = Set.of(links).difference(Set.of(implied_by(size, links))).keys()
+  needed
+    .filter(a => needed.any(b => a.second == b.second and a.first != b.first))
+    .map(link => lowest[link.second])
+    .map(lowest_index => LargeGroup { size: lowest.count(at => at == lowest_index), lowest_index })
+    .filter(group => group.size > 16)
+    .min_by(group => group.lowest_index)
 }
