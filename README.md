@@ -97,10 +97,10 @@ Expected time: 33/2, down from 79/4
 | Function | What it plans |
 |-|-|
 | `least_lateness_with_links` | Any links, on a list of any length |
-| `least_waiting_with_links`, `cheapest_rejection_with_links` | Any number of groups and unlinked tasks. A group of up to 16 (`max_tangled_group`) may have any shape. A larger one is accepted if none of its tasks has links from two different tasks |
+| `least_waiting_with_links`, `cheapest_rejection_with_links` | Any number of groups and unlinked tasks. A group of up to 16 (`max_tangled_group`) may have any shape. A larger one is accepted if, with its implied links left out, none of its tasks has links from two different tasks |
 | `fewest_missed_deadlines_with_links` | Any links, on a list of up to 20 tasks (`max_linked_deadlines`) |
 
-A group is the tasks that are joined by links, in either direction, directly or through others.
+A group is the tasks that are joined by links, in either direction, directly or through others. A link is implied if other links already lead from its first task to its second, through at least one other task. So you can list everything that a step needs: an implied link never gets a list refused, and changes neither cost.
 
 A call fails with `TooLarge` as above, or else with the first `LinkProblem` that applies. Each prints as plain words.
 

@@ -1,5 +1,6 @@
-// Groups, which are the tasks that links join in either direction. A group is a tree if none of its
-// tasks has links from two different tasks, and is otherwise tangled.
+// Groups, which are the tasks that links join in either direction. A group is a tree if, with the
+// implied links left out, none of its tasks has links from two different tasks. Otherwise it's
+// tangled.
 
 part of dofirst
 
@@ -23,33 +24,6 @@ pub spec fn is_group(members: [Int], links: [Link]) -> Bool {
   members.all_distinct(index => index)
     and (every at in 1..members.size { is_next_to(members[at], members[..at], links) })
     and every link in links { members.has(link.first) == members.has(link.second) }
-}
-
-// True if links lead from `first` to `second` through at least one other task, and at most `most`.
-pub spec fn leads_through(first: Int, second: Int, links: [Link], most: Int) -> Bool {
-  decreases most
-
-  most > 0 and any last in links {
-    last.second == second
-      and (is_linked(first, last.first, links) or leads_through(first, last.first, links, most - 1))
-  }
-}
-
-pub spec fn is_implied(link: Link, links: [Link]) -> Bool {
-  any most: Int { leads_through(link.first, link.second, links, most) }
-}
-
-// True if the task has links from two different tasks, and neither link is implied.
-pub spec fn has_two_leaders(index: Int, links: [Link]) -> Bool {
-  any a in links {
-    any b in links {
-      a.second == index
-        and b.second == index
-        and a.first != b.first
-        and not is_implied(a, links)
-        and not is_implied(b, links)
-    }
-  }
 }
 
 // True if there really is such a group, and it's tangled and has more than 16 tasks.
@@ -76,22 +50,22 @@ pub spec fn is_in_small_group(index: Int, links: [Link]) -> Bool {
   }
 }
 
-fn tangled_groups(size: Size, links: [Link]) -> List<Group> fails LinkProblem {
-  proved require are_known(links, size)
+fn tangled_groups(size: Size, links: [Link], workable: [Int]) -> List<Group> fails LinkProblem {
+  proved require is_workable(workable, size, links)
   claim if succeeds {
     are_searchable(result, size, links) and are_groups_plannable(size, links)
   }
 
   claim succeeds or (fails :group_too_large(group) and is_too_large(group, links))
 
-  waits_for_two = flag_two_leaders(size, links)
+  is_flagged = flag_tangles(links, workable)
   followers = followers_of(size, links)
   awaited = followers_of(size, links.map(link => Link { first: link.second, second: link.first }))
 
   var groups = List<Group>(), is_grouped = List.filled(size, false)
   for lowest_index in 0..size {
     invariant every index in 0..size {
-      if is_grouped[index] and waits_for_two[index] { is_in_small_group(index, links) }
+      if is_grouped[index] and is_flagged[index] { is_in_small_group(index, links) }
     }
 
     invariant every group in groups {
@@ -100,7 +74,7 @@ fn tangled_groups(size: Size, links: [Link]) -> List<Group> fails LinkProblem {
 
     if is_grouped[lowest_index] { continue }
     members = gather_group(lowest_index, followers, awaited, edit is_grouped, proof_only(links))
-    if not members.any(index => waits_for_two[index]) { continue }
+    if not members.any(index => is_flagged[index]) { continue }
     if members.size > max_tangled_group {
       fail :group_too_large(LargeGroup { size: members.size, lowest_index })
     }
@@ -109,37 +83,6 @@ fn tangled_groups(size: Size, links: [Link]) -> List<Group> fails LinkProblem {
   }
 
   groups
-}
-
-// Returns whether each task has links from two different tasks.
-fn flag_two_leaders(size: Size, links: [Link]) -> List<Bool> {
-  proved require are_known(links, size)
-  claim result.size == size
-    and every index in 0..size { result[index] == has_two_leaders(index, links) }
-
-  leaders = leaders_of(size, links)
-  var flags = List.filled(size, false)
-  for at, link in links {
-    invariant every done in links[..at] { flags[done.second] or leaders[done.second] == done.first }
-
-    if leaders[link.second] != link.first { flags[link.second] = true }
-  }
-
-  flags
-}
-
-// Returns a task that each task waits for, if any. Of several, it's the one whose link is last.
-fn leaders_of(size: Size, links: [Link]) -> List<Int?> {
-  proved require are_known(links, size)
-  claim result.size == size and every index in 0..size {
-    if result[index] is some(leader) { 0 <= leader < size and is_linked(leader, index, links) }
-  }
-
-  claim every link in links { result[link.second] is not none }
-
-  var leaders = List<Int?>.filled(size, none)
-  for link in links { leaders[link.second] = link.first }
-  leaders
 }
 
 // Returns the tasks that are joined to `start`, and marks them.

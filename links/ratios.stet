@@ -20,7 +20,7 @@ trait Run: Owned + Copy {
 }
 
 // `tasks` has each task as a run of its own.
-fn best_by_ratio<R: Run>(tasks: [R], links: [Link], original: ProofOnly<List<Int>>) -> List<Int>
+fn best_by_ratio<R: Run>(tasks: [R], links: [Link], original: [Int]) -> List<Int>
     fails LinkProblem {
   proved require is_workable(original, tasks.size, links)
   claim if succeeds {
@@ -29,10 +29,10 @@ fn best_by_ratio<R: Run>(tasks: [R], links: [Link], original: ProofOnly<List<Int
 
   claim succeeds or (fails :group_too_large(group) and is_too_large(group, links))
 
-  groups = tangled_groups(tasks.size, links)
+  groups = tangled_groups(tasks.size, links, original)
   spec var heights = turns_in(original)
 
-  // The chains' links come last, so that they decide who leads each of their tasks.
+  // A chain's links imply all the others of its group.
   var chained = copy links
   for at, group in groups {
     invariant heights.size == tasks.size
@@ -42,7 +42,7 @@ fn best_by_ratio<R: Run>(tasks: [R], links: [Link], original: ProofOnly<List<Int
       adds_no_link_to(groups[later].members, chained, links)
     }
 
-    chain = search_group(tasks, group, proof_only(links), original)
+    chain = search_group(tasks, group, proof_only(links), proof_only(original))
     added = chain_links(chain)
     proof chaining_makes_no_circle(chain, added, chained, links, heights)
     spec heights = along_chain(heights, chain)
@@ -54,7 +54,8 @@ fn best_by_ratio<R: Run>(tasks: [R], links: [Link], original: ProofOnly<List<Int
     panic("a chain keeps its group's links")
   }
 
-  order = lowest_ready_first(rank_trees(tasks, leaders_of(tasks.size, chained), workable), chained)
+  ranks = rank_trees(tasks, Forest.of(chained, workable).leaders, workable)
+  order = lowest_ready_first(ranks, chained)
   proof ready_tasks_run_to_the_end(order, workable, tasks.size, chained)
   order
 }

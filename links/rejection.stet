@@ -3,7 +3,8 @@
 part of dofirst
 
 // Like `cheapest_rejection`, but finds the best order that keeps every link. It refuses a group of
-// more than `max_tangled_group` checks if one of them has links from two different checks.
+// more than `max_tangled_group` checks if one of them has links from two different checks, not
+// counting links that others imply.
 //
 // With `keep_order_if_no_saving`, a list that breaks a link is still made workable.
 pub fn cheapest_rejection_with_links(
@@ -57,7 +58,7 @@ pub fn cheapest_rejection_with_links(
   if not total_fits(durations) { fail :total_duration }
   original = workable_order(checks.size, links)
 
-  order = best_by_ratio(checks.map(check => replay_checks([check])), links, proof_only(original))
+  order = best_by_ratio(checks.map(check => replay_checks([check])), links, original)
   proof {
     orders_keep_items(checks)
     outcomes_ignore_order(arranged(checks, order), checks)

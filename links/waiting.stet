@@ -3,7 +3,8 @@
 part of dofirst
 
 // Like `least_waiting`, but finds the best order that keeps every link. It refuses a group of more
-// than `max_tangled_group` tasks if one of them has links from two different tasks.
+// than `max_tangled_group` tasks if one of them has links from two different tasks, not counting
+// links that others imply.
 //
 // With `keep_order_if_no_saving`, a list that breaks a link is still made workable.
 pub fn least_waiting_with_links(
@@ -60,7 +61,7 @@ pub fn least_waiting_with_links(
   if not total_fits(tasks.map(task => task.importance)) { fail :total_importance }
   original = workable_order(tasks.size, links)
 
-  var order = best_by_ratio(tasks.map(task => WeightedRun.of(task)), links, proof_only(original))
+  var order = best_by_ratio(tasks.map(task => WeightedRun.of(task)), links, original)
   cost = replay_waiting(arrange(tasks, order))
   original_cost = replay_waiting(arrange(tasks, original))
   if cost > original_cost { best_order_was_beaten() }

@@ -11,7 +11,7 @@ const check_count = 10_000
 // "Seconds at most", with room for a slow machine.
 const max_milliseconds = 15_000
 
-type Shape = chain | three_chains | star | jobs | diamonds | comb | binary_tree
+type Shape = chain | implied_chain | three_chains | star | jobs | diamonds | comb | binary_tree
 
 // How the durations go along the links. Where they fall, each task takes in all of those below it.
 // Falling twice makes two long runs, whose exact ratios are slow to compare.
@@ -22,6 +22,7 @@ data Mismatch { what: Text }
 fn leaders_in(shape: Shape, index: Int) -> List<Int> {
   match shape {
     :chain => [index - 1]
+    :implied_chain => [index - 1, max(index - 2, 0), index / 2, 0]
     :three_chains => if index < 3 { [] } else { [index - 3] }
     :star => [0]
     :jobs => if index % 4 == 0 { [] } else { [index - 1] }

@@ -117,3 +117,10 @@ test "agrees with a search of every set, for a tangled group of 16 and a tree of
   links = linked_model.narrow_group(edit rng, size, links_each)
   expect_least_cost(edit rng, size, links)
 }
+
+test "agrees with a search of every set, for a tree of 22 with implied links" {
+  var rng = random.new(u64(each(0..6)))
+  tree = linked_model.narrow_group(edit rng, 24, 1)
+  implied = linked_model.implied_by(24, tree).filter(_ => rng.below(4) == 0)
+  expect_least_cost(edit rng, 24, tree + implied)
+}

@@ -1,0 +1,101 @@
+// Tells a tree from a tangled group, without working out every link that's implied.
+//
+// A task's leader is the last, in some workable order, of those that it has links from. No other
+// link can imply that one. So a group is a tree just if each of its other links comes from a task
+// that's reached by going from leader to leader.
+
+part of dofirst
+
+// True if links lead from `first` to `second` through at least one other task, and at most `most`.
+pub spec fn leads_through(first: Int, second: Int, links: [Link], most: Int) -> Bool {
+  decreases most
+
+  most > 0 and any last in links {
+    last.second == second
+      and (is_linked(first, last.first, links) or leads_through(first, last.first, links, most - 1))
+  }
+}
+
+pub spec fn is_implied(link: Link, links: [Link]) -> Bool {
+  any most: Int { leads_through(link.first, link.second, links, most) }
+}
+
+// True if the task has links from two different tasks, and neither link is implied.
+pub spec fn has_two_leaders(index: Int, links: [Link]) -> Bool {
+  any a in links {
+    any b in links {
+      a.second == index
+        and b.second == index
+        and a.first != b.first
+        and not is_implied(a, links)
+        and not is_implied(b, links)
+    }
+  }
+}
+
+// By each task's index, its turn in a workable order, and its leader if it waits for anything.
+data Forest { turns: List<Size>, leaders: List<Int?> }
+
+fn Forest.of(links: [Link], workable: [Int]) -> Forest {
+  proved require is_workable(workable, workable.size, links)
+  claim result.turns.size == workable.size and is_forest_of(result, links)
+
+  var turns = List<Size>.filled(workable.size, 0)
+  for turn, index in workable { turns[index] = turn }
+
+  var leaders = List<Int?>.filled(workable.size, none)
+  for link in links {
+    if leaders[link.second] is some(rival) and turns[rival] > turns[link.first] { continue }
+    leaders[link.second] = link.first
+  }
+
+  Forest { turns, leaders }
+}
+
+// Flags at least one task of each tangled group, and none of a tree.
+fn flag_tangles(links: [Link], workable: [Int]) -> List<Bool> {
+  proved require is_workable(workable, workable.size, links)
+  claim result.size == workable.size and are_tangles(result, links)
+
+  forest = Forest.of(links, workable)
+  shortcuts = forest.shortcuts(workable)
+  var flags = List.filled(workable.size, false)
+  for link in links {
+    if not forest.climbs_to(link.first, link.second, shortcuts) { flags[link.second] = true }
+  }
+
+  flags
+}
+
+// Returns a task above each one that has a leader. Where two shortcuts in a row are equally long,
+// the next one spans them both, so that any climb takes logarithmic time (Myers, 1983).
+fn Forest.shortcuts(self, workable: [Int]) -> List<Int> {
+  proved require is_forest(self), are_indexes(workable, @turns.size)
+  claim are_shortcuts(result, self)
+
+  var shortcuts = List.filled_by(@turns.size, index => @leaders[index] else index)
+  var depths = List.filled(@turns.size, 0)
+  for index in workable {
+    leader = @leaders[index] else continue
+    (near, far) = (shortcuts[leader], shortcuts[shortcuts[leader]])
+    depths[index] = depths[leader] + 1
+    if depths[leader] - depths[near] == depths[near] - depths[far] { shortcuts[index] = far }
+  }
+
+  shortcuts
+}
+
+// True if going from leader to leader gets from `start` to `goal`.
+fn Forest.climbs_to(self, goal: Int, start: Int, shortcuts: [Int]) -> Bool {
+  proved require is_forest(self), are_shortcuts(shortcuts, self)
+  proved require 0 <= goal < @turns.size, 0 <= start < @turns.size
+  claim result == is_above(goal, start, self)
+
+  var index = start
+  while @turns[index] > @turns[goal] {
+    leader = @leaders[index] else return false
+    index = if @turns[shortcuts[index]] >= @turns[goal] { shortcuts[index] } else { leader }
+  }
+
+  index == goal
+}
