@@ -133,3 +133,25 @@ test "agrees with a search of every order" (drawn: List<(Small, Small, Faces)>) 
     and is_ratio(plan.original_cost, original, roll_count)
   expect is_ratio(plan.saving, original - best, roll_count)
 }
+
+test "two expected times whose floats are equal can be told apart" {
+  nearly_certain = check(1, 999_999_999_999_999_999, 1_000_000_000_000_000_000)
+  plan = cheapest_rejection([nearly_certain, check(9, 1, 10), check(2, 1, 2)])
+  expect "{plan.cost}" == "2000000000000000013/2000000000000000000"
+  expect "{plan.original_cost}" == "2500000000000000027/2500000000000000000"
+  expect plan.cost.to_float() == 1.0 and plan.original_cost.to_float() == 1.0
+  expect plan.cost.compare(plan.original_cost) == -1 and plan.original_cost.compare(plan.cost) == 1
+  expect plan.cost.compare(plan.cost) == 0 and plan.original_cost.compare(plan.original_cost) == 0
+}
+
+test "an expected time can be less though its numerator and its denominator are both larger" {
+  less = cheapest_rejection([check(1, 1, 2), check(5, 1, 2)]).cost
+  more = cheapest_rejection([check(4, 1, 2)]).cost
+  expect "{less} {more}" == "7/2 4" and less.compare(more) == -1 and more.compare(less) == 1
+}
+
+test "a saving whose float is 0 is still seen" {
+  plan =
+    cheapest_rejection(List.filled(120, check(1, 999, 1000)) + [check(9, 1, 10), check(2, 1, 2)])
+  expect plan.saving.to_float() == 0.0 and plan.cost.compare(plan.original_cost) == -1
+}
