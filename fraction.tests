@@ -54,3 +54,18 @@ test "agrees with dividing by one big gcd" (drawn: List<(Factor, Side)>) {
   (reduced, common) = (in_lowest_terms(top, factors), top.gcd(bottom))
   expect reduced.numerator.mul(common) == top and reduced.denominator.mul(common) == bottom
 }
+
+// A tiny amount, added to both or to just one, makes the parts long and the floats equal.
+test "comparing agrees with the exact values" (a: (u8, u8), b: (u8, u8), nudges: (Bool, Bool)) {
+  (left, right) = (Int(a.0) * (Int(b.1) + 1), Int(b.0) * (Int(a.1) + 1))
+  expected = if left == right { Int(nudges.0) - Int(nudges.1) } else { (left - right).sign() }
+  expect nudged(a, nudges.0).compare(nudged(b, nudges.1)) == expected
+  expect nudged(a, nudges.0).compare(nudged(a, nudges.1)) == Int(nudges.0) - Int(nudges.1)
+}
+
+// Returns `top / (bottom + 1)`, plus 10^-400 if it's nudged.
+fn nudged(parts: (u8, u8), is_nudged: Bool) -> Fraction {
+  (top, bottom) = (Int(parts.0), Int(parts.1) + 1)
+  scaled = nat(top).mul(nat(10).pow(400)).add(nat(if is_nudged { bottom } else { 0 }))
+  in_lowest_terms(scaled, List<Factor>.filled(400, 10) + [bottom])
+}

@@ -165,6 +165,18 @@ proof fn no_outcome_takes_longer(chain: [Check]) {
   if chain.size > 0 { no_outcome_takes_longer(chain[1..]) }
 }
 
+// Comparing a plan's two costs never hides a saving, makes one up or shows a loss.
+pub proof fn no_saving_is_hidden(checks: [Check], links: [Link], keep: Bool) {
+  claim if dofirst.cheapest_rejection(checks, keep) returns plan { shows_its_saving(plan) }
+  claim if dofirst.cheapest_rejection_with_links(checks, links, keep) returns plan {
+    shows_its_saving(plan)
+  }
+}
+
+spec fn shows_its_saving(plan: Plan<Fraction>) -> Bool {
+  plan.cost.compare(plan.original_cost) == if plan.saving.equals(0, 1) { 0 } else { -1 }
+}
+
 // True if no task starts until each one that it waits for has finished.
 spec fn nothing_starts_early(
   times: [dofirst.Time],
