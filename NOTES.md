@@ -14,6 +14,7 @@ None.
 8. Repeating or reordering my links changes no plan, and an empty list of links gives the plan that I'd get without one.
 9. A plan that saves anything is the same whether or not I ask to keep my order, and so is a refusal.
 10. Adding a link that my other links imply never gets a list refused, and changes neither cost.
+11. Comparing two expected times agrees with their exact values.
 
 ## Other rules
 - If I ask to keep my order and the saving is exactly 0, I get my order, made workable if it breaks a link. That comes before the rules for ties, for tasks that take no time and for late tasks.

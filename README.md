@@ -52,9 +52,36 @@ Missed: 1, down from 2
 | `cost`, `original_cost` | What the new order costs, and what yours did |
 | `saving` | The difference between them |
 
-A cost is an `i128`, except that an expected time is an exact `Fraction`. That prints as `1450/3`, and has `numerator`, `denominator` and `to_float()`.
+A cost is an `i128`, except that an expected time is an exact `Fraction`. That prints as `1450/3`, and has `numerator`, `denominator`, `compare(other)` and `to_float()`.
 
 A million tasks take about half a second. Checks take longer, since an exact fraction grows by the digits of each `out_of`. With chances in thousandths, 100,000 take about half a second, and a million about 8 seconds. Chances as fine as a float's take about four times as long.
+
+## Comparing expected times
+`a.compare(b)` is -1, 0 or 1 if `a` is less than, equal to or greater than `b`. It's exact, for any two expected times, from one plan or from two. Use it in place of `<`, which a `Fraction` doesn't have. Don't compare their floats, which can be equal when the times aren't. Even a real saving's float can be 0.
+
+```stet
+import local/dofirst { Chance, Check }
+
+fn main() {
+  nearly_certain = Chance { times: 999_999_999_999_999_999, out_of: 1_000_000_000_000_000_000 }
+  plan = dofirst.cheapest_rejection([
+    Check { duration: 1, rejects: nearly_certain },
+    Check { duration: 9, rejects: Chance { times: 1, out_of: 10 } },
+    Check { duration: 2, rejects: Chance { times: 1, out_of: 2 } },
+  ])
+
+  Console.print("As floats: {plan.cost.to_float()} and {plan.original_cost.to_float()}")
+  Console.print("The new order is quicker: {plan.cost.compare(plan.original_cost) < 0}")
+  Console.print("Something was saved: {not plan.saving.numerator.is_zero()}")
+}
+```
+```text
+As floats: 1 and 1
+The new order is quicker: true
+Something was saved: true
+```
+
+The last two lines always agree, and either tells you exactly whether anything was saved.
 
 ## When one task waits for another
 Each goal has a second function, whose name ends in `_with_links`. It also takes a list of links, and finds the best order that keeps them all.

@@ -20,7 +20,7 @@ must only panic explicitly
 // A length of time, in any one unit that the caller chooses.
 pub type Time = Int where it >= 0
 
-// An exact expected time. It prints as "7/2", and has `to_float()`.
+// An exact expected time. It prints as "7/2", and has `compare(other)` and `to_float()`.
 pub type Fraction = fraction.Fraction
 
 // The best order for a goal, and what it costs. Each goal's function says what its cost measures.

@@ -33,7 +33,17 @@ pub spec fn Fraction.is_at_most(self, top: Int, bottom: Int) -> Bool {
   bottom > 0 and @numerator.value() * bottom <= top * @denominator.value()
 }
 
-// Returns the nearest float.
+// Returns -1, 0 or 1 if this is less than, equal to or greater than `other`, by their exact values.
+pub fn Fraction.compare(self, other: Fraction) -> Int {
+  spec top = other.numerator.value()
+  spec bottom = other.denominator.value()
+  claim never panics except ["deep recursion"]
+  claim result == if @equals(top, bottom) { 0 } else if @is_at_most(top, bottom) { -1 } else { 1 }
+
+  @numerator.mul(other.denominator).compare(other.numerator.mul(@denominator))
+}
+
+// Returns the nearest float. Two different fractions may have the same one.
 pub fn Fraction.to_float(self) -> F64 {
   @numerator.to_integer().divide_to_float(@denominator.to_integer())
     else panic("an expected time is at most the total duration, which fits in an Int")
