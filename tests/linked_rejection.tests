@@ -37,6 +37,14 @@ test "runs whose ratios a float can't tell apart are still ordered" {
   expect cheapest_rejection_with_links(checks, links_of([(0, 1), (2, 3)])).order == [2, 3, 0, 1]
 }
 
+test "a linked pair and a single check are told apart by 1 part in 10^17" {
+  n = 100_000_000_000_000_000
+  (extra, order, saving) = each((0, [2, 0, 1], "1/2"), (2, [0, 1, 2], "0"))
+  checks = [check(n, 0, 1), check(1, 1, 2), check(n + extra, 1, 2)]
+  plan = cheapest_rejection_with_links(checks, links_of([(0, 1)]))
+  expect plan.order == order and "{plan.saving}" == saving
+}
+
 // Many of these take no time, never reject or always do.
 fn random_checks(edit rng: random.Rng, size: Int) -> List<Check> {
   (time_limit, most_faces) = ([2, 4, 30][rng.below(3)], [2, 12][rng.below(2)])

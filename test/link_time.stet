@@ -1,0 +1,66 @@
+// Checks that links add little to the time that a long list takes, in shapes that could make them
+// add minutes. CPU time leaves out whatever else is running.
+
+import dofirst { Chance, Check, Fraction, Link, LinkProblem, Plan, TooLarge }
+import unix { Process }
+
+// With its links, a list may take this many times as long as it does without them, and a bit more.
+const max_slowdown = 4
+const slack_milliseconds = 2000
+
+const one_in_1000 = Chance { times: 1, out_of: 1000 }
+const fine_chance = Chance { times: 9_007_199_254_741, out_of: 1 << 53 }
+
+data Mismatch { what: Text }
+
+fn verify(holds: Bool, what: Str) {
+  if not holds { fail Mismatch { what } }
+}
+
+fn cpu_milliseconds() -> Int { Process.read_clock(:thread) / 1_000_000 }
+
+fn timed_plan<Cost: Owned>(
+  what: Str,
+  links: [Link],
+  make_plan: fn([Link]) -> Plan<Cost> fails TooLarge | LinkProblem,
+) -> Plan<Cost> {
+  start = cpu_milliseconds()
+  _ = make_plan([])
+  middle = cpu_milliseconds()
+  plan = make_plan(links)
+  (unlinked, linked) = (middle - start, cpu_milliseconds() - middle)
+  Console.print("{what}: {linked} ms, and {unlinked} ms without links")
+  verify(linked <= unlinked * max_slowdown + slack_milliseconds, "the time for {what}")
+  plan
+}
+
+fn timed_checks(what: Str, checks: [Check], links: [Link]) -> Plan<Fraction> {
+  timed_plan(what, links, given => dofirst.cheapest_rejection_with_links(checks, given))
+}
+
+fn chain_links(count: Size) -> List<Link> {
+  List.filled_by(count - 1, first => Link { first, second: first + 1 })
+}
+
+// A chain has only one order, and a quick check beside it goes first.
+fn verify_chain(what: Str, checks: [Check]) {
+  (links, listed) = (chain_links(checks.size), List.filled_by(checks.size, index => index))
+  alone = timed_checks(what, checks, links)
+  verify(alone.order == listed and alone.saving.numerator.is_zero(), "the plan for {what}")
+
+  quick = Check { duration: 1, rejects: Chance { times: 1, out_of: 2 } }
+  beside = timed_checks("{what}, and one beside it", checks + [quick], links)
+  verify(beside.order == [checks.size] + listed, "the order for {what}, and one beside it")
+}
+
+fn main() {
+  verify_chain("a chain that falls twice", List.filled_by(100_000, index => Check {
+    duration: if index < 50_000 { 100_000 - index } else { 300_000 - index },
+    rejects: one_in_1000,
+  }))
+
+  verify_chain("a chain with fine chances", List.filled_by(10_000, index => Check {
+    duration: 20_000 * (index / 3333) + 10_000 - index % 3333,
+    rejects: fine_chance,
+  }))
+}
