@@ -2,6 +2,7 @@
 // add minutes. CPU time leaves out whatever else is running.
 
 import dofirst { Chance, Check, Fraction, Link, LinkProblem, Plan, TooLarge }
+import random
 import unix { Process }
 
 // With its links, a list may take this many times as long as it does without them, and a bit more.
@@ -53,7 +54,32 @@ fn verify_chain(what: Str, checks: [Check]) {
   verify(beside.order == [checks.size] + listed, "the order for {what}, and one beside it")
 }
 
+// Falling durations join checks into runs, whose exact ratios are as long as they are. This draws
+// how long the runs are, how many chains they're in, and how many checks stand beside those.
+fn verify_drawn_chains(count: Size, fineness: Int, edit rng: random.Rng) {
+  (run_length, chain_count) = (count / (1 + rng.below(40)), 1 + rng.below(4))
+  (noise, linked_count) = ([1, 100, count][rng.below(3)], count - rng.below(count / 2))
+  checks = List.filled_by(count, index => Check {
+    duration: (1 + index / run_length) * count - index % run_length + rng.below(noise),
+    rejects: Chance { times: fineness / 1000 + rng.below(2), out_of: fineness },
+  })
+
+  links =
+    List.filled_by(linked_count - chain_count, first => Link { first, second: first + chain_count })
+  _ = timed_checks(
+    "{linked_count} of {count} checks, in {chain_count} chains and runs of {run_length}",
+    checks,
+    links,
+  )
+}
+
 fn main() {
+  var rng = random.new(1)
+  for _ in 0..4 {
+    verify_drawn_chains(60_000, 1000, edit rng)
+    verify_drawn_chains(15_000, 1 << 53, edit rng)
+  }
+
   verify_chain("a chain that falls twice", List.filled_by(100_000, index => Check {
     duration: if index < 50_000 { 100_000 - index } else { 300_000 - index },
     rejects: one_in_1000,

@@ -132,3 +132,18 @@ test "agrees with a search of every set, for a tree of 22 with implied links" {
   implied = linked_model.implied_by(24, tree).filter(_ => rng.below(4) == 0)
   expect_least_cost(edit rng, 24, tree + implied)
 }
+
+// The durations are a few small multiples of a huge number, and then differ in their last digits.
+// So many runs have ratios that are equal, or too close for a float to tell apart.
+test "agrees with a search of every set, when ratios are nearly tied" (seed: u64) {
+  var rng = random.new(seed)
+  for size in 5..=12 {
+    checks = List.filled_by(size, _ => check((rng.below(3) << 57) + rng.below(3), rng.below(3), 3))
+    links = linked_model.random_groups(edit rng, size)
+    least = linked_model.least_cost(size, links, (done, next) => {
+      checks[next].duration * rolls_passing(checks, done)
+    })
+
+    expect time_over_all_rolls(checks, cheapest_rejection_with_links(checks, links).order) == least
+  }
+}
