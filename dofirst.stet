@@ -13,6 +13,7 @@ part proofs/missed, proofs/ties, proofs/rejection, proofs/links, proofs/linked_l
 part proofs/sets, proofs/linked_missed, proofs/groups, proofs/leaders, proofs/ratios
 
 import big { Nat }
+import ./bounds { Bounds }
 import ./fraction { nat }
 
 must only panic explicitly

@@ -19,10 +19,24 @@ trait Run: Owned + Copy {
   has_better_ratio(self, other: Self) -> Bool
 }
 
-// `tasks` has each task as a run of its own.
-fn best_by_ratio<R: Run>(tasks: [R], links: [Link], original: [Int]) -> List<Int>
-    fails LinkProblem {
-  proved require is_workable(original, tasks.size, links)
+// A task, and those below it in its tree that are best done straight after it. It's a run that may
+// grow as long as the list, so it can put off some of its arithmetic until a comparison needs it.
+trait Block: Owned {
+  // `back` isn't used again.
+  take_in(edit self, edit back: Self)
+
+  // The goal's rule, taking each block as one task.
+  outranks(edit self, edit other: Self) -> Bool
+}
+
+// `tasks` has each task as a run of its own, and `blocks` has it as a block of its own.
+fn best_by_ratio<R: Run, B: Block>(
+  tasks: [R],
+  take blocks: List<B>,
+  links: [Link],
+  original: [Int],
+) -> List<Int> fails LinkProblem {
+  proved require blocks.size == tasks.size, is_workable(original, tasks.size, links)
   claim if succeeds {
     is_workable(result, tasks.size, links) and are_groups_plannable(tasks.size, links)
   }
@@ -54,7 +68,7 @@ fn best_by_ratio<R: Run>(tasks: [R], links: [Link], original: [Int]) -> List<Int
     panic("a chain keeps its group's links")
   }
 
-  ranks = rank_trees(tasks, Forest.of(chained, workable).leaders, workable)
+  ranks = rank_trees(edit blocks, Forest.of(chained, workable).leaders, workable)
   order = lowest_ready_first(ranks, chained)
   proof ready_tasks_run_to_the_end(order, workable, tasks.size, chained)
   order
@@ -137,79 +151,72 @@ fn search_runs<R: Run>(tasks: [R], links: [Link], workable: ProofOnly<List<Int>>
   unwind(tasks.size, lasts)
 }
 
-// A task, and those below it in its tree that are best done straight after it.
-data Block<R: Owned> { head: Int, run: R }
-
 // Returns a rank for each task, such that it's best to do the lowest that's ready.
 //
 // From the leaves up, each task begins a block, and takes in the best block below it for as long as
 // that has a better ratio. A head is ranked when its block is taken in, or else at the end. So a
 // block's other tasks all rank below its head, and nothing interrupts it once it has begun.
-fn rank_trees<R: Run>(tasks: [R], leaders: [Int?], workable: [Int]) -> List<Int> {
-  proved require leaders.size == tasks.size, is_order(workable, tasks.size)
+fn rank_trees<B: Block>(edit blocks: [B], leaders: [Int?], workable: [Int]) -> List<Int> {
+  proved require leaders.size == blocks.size, is_order(workable, blocks.size)
   proved require every each in leaders {
-    if each is some(leader) { 0 <= leader < tasks.size }
+    if each is some(leader) { 0 <= leader < blocks.size }
   }
 
-  claim result.size == tasks.size
+  claim result.size == blocks.size
 
-  var below = List.filled_by(tasks.size, _ => Heap<Block<R>>()), finished = Heap<Block<R>>()
-  var ranks = List.filled(tasks.size, 0), ranked = 0
+  // The heaps name each block by its head.
+  var below = List.filled_by(blocks.size, _ => Heap<Int>()), finished = List<Int>()
+  var ranks = List.filled(blocks.size, 0), ranked = 0
   for turn, head in reverse workable {
-    invariant have_heads(finished.items(), tasks.size)
-      and every heap in below { have_heads(heap.items(), tasks.size) }
-    invariant ranked + finished.size + below.sum(heap => heap.size) == tasks.size - turn
+    invariant are_indexes(finished, blocks.size)
+      and every heap in below { are_indexes(heap.items(), blocks.size) }
+    invariant ranked + finished.size + below.sum(heap => heap.size) == blocks.size - turn
 
-    var blocks = replace(edit below[head], Heap()), run = copy tasks[head]
-    spec total = ranked + blocks.size
-    prove total <= tasks.size
-    while blocks.peek() is some(best) and best.run.has_better_ratio(run) {
-      invariant ranks.size == tasks.size and have_heads(blocks.items(), tasks.size)
-      invariant ranked + blocks.size == total
-      decreases blocks.size
+    var heads = replace(edit below[head], Heap())
+    spec total = ranked + heads.size
+    prove total <= blocks.size
+    while heads.peek() is some(best) and is_better_block(edit blocks, best, head) {
+      invariant ranks.size == blocks.size and are_indexes(heads.items(), blocks.size)
+      invariant ranked + heads.size == total
+      decreases heads.size
 
-      run = run.followed_by(best.run)
-      ranks[best.head] = ranked
+      blocks.edit_two(head, best, (front, back) => front.take_in(edit back))
+      ranks[best] = ranked
       ranked += 1
-      blocks.pop(is_better_block)
+      heads.pop((a, b) => is_better_block(edit blocks, a, b))
     }
 
-    blocks.push(Block { head, run }, is_better_block)
+    heads.push(head, (a, b) => is_better_block(edit blocks, a, b))
     if leaders[head] is some(leader) {
-      merge_blocks(edit below[leader], blocks, proof_only(tasks.size))
+      merge_heads(edit below[leader], heads, edit blocks)
     } else {
-      merge_blocks(edit finished, blocks, proof_only(tasks.size))
+      finished.append(heads.into_list())
     }
   }
 
-  while finished.pop(is_better_block) is some(best) {
-    invariant ranks.size == tasks.size and have_heads(finished.items(), tasks.size)
-
-    ranks[best.head] = ranked
-    ranked += 1
-  }
-
+  finished.sort_with((a, b) => is_better_block(edit blocks, a, b))
+  for at, head in finished { ranks[head] = ranked + at }
   ranks
 }
 
-fn is_better_block<R: Run>(a: Block<R>, b: Block<R>) -> Bool { a.run.has_better_ratio(b.run) }
+fn is_better_block<B: Block>(edit blocks: [B], a: Int, b: Int) -> Bool {
+  require 0 <= a < blocks.size, 0 <= b < blocks.size
 
-// Moving the smaller heap's blocks keeps a deep tree from taking quadratic time.
-fn merge_blocks<R: Run>(
-  edit blocks: Heap<Block<R>>,
-  take more: Heap<Block<R>>,
-  size: ProofOnly<Int>,
-) {
-  proved require have_heads(blocks.items(), size), have_heads(more.items(), size)
-  claim have_heads(blocks.items(), size) and blocks.size == old blocks.size + old more.size
+  a != b and blocks.edit_two(a, b, (block, other) => block.outranks(edit other))
+}
 
-  if more.size > blocks.size { swap(edit blocks, edit more) }
-  spec total = blocks.size + more.size
+// Moving the smaller heap's heads keeps a deep tree from taking quadratic time.
+fn merge_heads<B: Block>(edit heads: Heap<Int>, take more: Heap<Int>, edit blocks: [B]) {
+  proved require are_indexes(heads.items(), blocks.size), are_indexes(more.items(), blocks.size)
+  claim are_indexes(heads.items(), blocks.size) and heads.size == old heads.size + old more.size
+
+  if more.size > heads.size { swap(edit heads, edit more) }
+  spec total = heads.size + more.size
   var rest = more.into_list()
-  while rest.pop() is some(block) {
-    invariant have_heads(blocks.items(), size) and have_heads(rest, size)
-    invariant blocks.size + rest.size == total
+  while rest.pop() is some(head) {
+    invariant are_indexes(heads.items(), blocks.size) and are_indexes(rest, blocks.size)
+    invariant heads.size + rest.size == total
 
-    blocks.push(block, is_better_block)
+    heads.push(head, (a, b) => is_better_block(edit blocks, a, b))
   }
 }

@@ -58,7 +58,8 @@ pub fn cheapest_rejection_with_links(
   if not total_fits(durations) { fail :total_duration }
   original = workable_order(checks.size, links)
 
-  order = best_by_ratio(checks.map(check => replay_checks([check])), links, original)
+  runs = checks.map(check => replay_checks([check]))
+  order = best_by_ratio(runs, checks.map(check => CheckBlock.of(check)), links, original)
   proof {
     orders_keep_items(checks)
     outcomes_ignore_order(arranged(checks, order), checks)
@@ -91,4 +92,63 @@ Tally is Run {
 
 fn Tally.rejections(self) -> Nat {
   @outcomes.checked_sub(@passes) else panic("the passes are among the outcomes")
+}
+
+// An exact tally has a few digits for each of its checks, so working one out at each step along a
+// chain would take quadratic time. A block keeps bounds instead, and its pieces are only joined
+// when another block's ratio is too close for the bounds to tell.
+type CheckBlock { expected_time: Bounds, rejects: Bounds, passes: Bounds, pieces: Deque<Tally> }
+
+fn CheckBlock.of(check: Check) -> CheckBlock {
+  Chance { times, out_of } = check.rejects
+  CheckBlock {
+    expected_time: Bounds.of(check.duration),
+    rejects: Bounds.of_ratio(times, out_of),
+    passes: Bounds.of_ratio(out_of - times, out_of),
+    pieces: Deque.of([replay_checks([check])]),
+  }
+}
+
+CheckBlock is Block {
+  fn take_in(edit self, edit back: CheckBlock) {
+    @expected_time = @expected_time.add(@passes.mul(back.expected_time))
+    @rejects = @rejects.add(@passes.mul(back.rejects))
+    @passes = @passes.mul(back.passes)
+
+    // Whichever has fewer pieces moves them.
+    var moved = replace(edit back.pieces, Deque())
+    if moved.size <= @pieces.size {
+      while moved.pop_front() is some(piece) { @pieces.push_back(piece) }
+    } else {
+      swap(edit moved, edit @pieces)
+      while moved.pop_back() is some(piece) { @pieces.push_front(piece) }
+    }
+  }
+
+  fn outranks(edit self, edit other: CheckBlock) -> Bool {
+    (mine, theirs) = (@expected_time.mul(other.rejects), other.expected_time.mul(@rejects))
+    if mine.is_surely_less(theirs) { return true }
+    if theirs.is_surely_less(mine) { return false }
+
+    join_pieces(edit @pieces)
+    join_pieces(edit other.pieces)
+    @pieces[0].has_better_ratio(other.pieces[0])
+  }
+}
+
+// Leaves just one tally. Joining neighbors in pairs leaves only a few products of large numbers.
+fn join_pieces(edit pieces: Deque<Tally>) {
+  claim pieces.size == 1
+
+  if pieces.is_empty() { pieces.push_back(Tally.empty()) }
+  while pieces.size > 1 {
+    var joined = Deque<Tally>()
+    while pieces.pop_front() is some(front) {
+      joined.push_back(
+        if pieces.pop_front() is some(back) { join_tallies(front, back) } else { front }
+      )
+    }
+
+    pieces = joined
+  }
 }

@@ -61,7 +61,8 @@ pub fn least_waiting_with_links(
   if not total_fits(tasks.map(task => task.importance)) { fail :total_importance }
   original = workable_order(tasks.size, links)
 
-  var order = best_by_ratio(tasks.map(task => WeightedRun.of(task)), links, original)
+  runs = tasks.map(task => WeightedRun.of(task))
+  var order = best_by_ratio(runs, copy tasks, links, original)
   cost = replay_waiting(arrange(tasks, order))
   original_cost = replay_waiting(arrange(tasks, original))
   if cost > original_cost { best_order_was_beaten() }
@@ -83,11 +84,7 @@ WeightedRun is Run {
   fn empty() -> WeightedRun { WeightedRun.of(WeightedTask { duration: 0, importance: 0 }) }
 
   fn followed_by(self, back: WeightedRun) -> WeightedRun {
-    total = WeightedTask {
-      duration: subtotal(@total.duration, back.total.duration),
-      importance: subtotal(@total.importance, back.total.importance),
-    }
-
+    total = as_one_task(@total, back.total)
     delay = i128(@total.duration) * back.total.importance
     WeightedRun { total, waiting: @waiting + delay + back.waiting }
   }
@@ -96,6 +93,21 @@ WeightedRun is Run {
 
   fn has_better_ratio(self, other: WeightedRun) -> Bool {
     is_quicker_per_importance(@total, other.total)
+  }
+}
+
+WeightedTask is Block {
+  fn take_in(edit self, edit back: WeightedTask) { self = as_one_task(self, back) }
+
+  fn outranks(edit self, edit other: WeightedTask) -> Bool {
+    is_quicker_per_importance(self, other)
+  }
+}
+
+fn as_one_task(a: WeightedTask, b: WeightedTask) -> WeightedTask {
+  WeightedTask {
+    duration: subtotal(a.duration, b.duration),
+    importance: subtotal(a.importance, b.importance),
   }
 }
 

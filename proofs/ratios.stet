@@ -3,10 +3,6 @@
 
 part of dofirst
 
-spec fn have_heads<R: Run>(blocks: [Block<R>], size: Int) -> Bool {
-  every block in blocks { 0 <= block.head < size }
-}
-
 proof fn the_rest_can_come_first(set: TaskSet, last: Place, followers: [TaskSet]) {
   require last < followers.size <= max_linked_deadlines
   require can_come_first(set, followers), can_end(set, last, followers)

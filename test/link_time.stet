@@ -80,10 +80,17 @@ fn main() {
     verify_drawn_chains(15_000, 1 << 53, edit rng)
   }
 
-  verify_chain("a chain that falls twice", List.filled_by(100_000, index => Check {
+  falls_twice = List.filled_by(100_000, index => Check {
     duration: if index < 50_000 { 100_000 - index } else { 300_000 - index },
     rejects: one_in_1000,
-  }))
+  })
+
+  verify_chain("a chain that falls twice", falls_twice)
+
+  // These beat the chain's first half by about 1 part in 10^22.
+  rivals = List.filled(20_000, Check { duration: 99_001, rejects: one_in_1000 })
+  close = timed_checks("a chain with close rivals", falls_twice + rivals, chain_links(100_000))
+  verify(close.order[rivals.size] == 0, "the order for a chain with close rivals")
 
   verify_chain("a chain with fine chances", List.filled_by(10_000, index => Check {
     duration: 20_000 * (index / 3333) + 10_000 - index % 3333,

@@ -45,6 +45,14 @@ test "a linked pair and a single check are told apart by 1 part in 10^17" {
   expect plan.order == order and "{plan.saving}" == saving
 }
 
+test "a long run and a single check are told apart by less than the smallest float" {
+  // The run's ratio is just over 4, or just under if its last check is sure to reject.
+  (last_out_of, turn) = each((2, 0), (1, 1202))
+  run = [check(3, 1, 2)] + List.filled(1200, check(1, 1, 2)) + [check(1, 1, last_out_of)]
+  links = List.filled_by(1201, first => Link { first, second: first + 1 })
+  expect cheapest_rejection_with_links(run + [check(2, 1, 2)], links).order[turn] == 1202
+}
+
 // Many of these take no time, never reject or always do.
 fn random_checks(edit rng: random.Rng, size: Int) -> List<Check> {
   (time_limit, most_faces) = ([2, 4, 30][rng.below(3)], [2, 12][rng.below(2)])
