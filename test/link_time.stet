@@ -1,7 +1,7 @@
 // Checks that links add little to the time that a long list takes, in shapes that could make them
 // add minutes. CPU time leaves out whatever else is running.
 
-import dofirst { Chance, Check, Fraction, Link, LinkProblem, Plan, TooLarge }
+import dofirst { Chance, Check, Fraction, Link, LinkProblem, Plan, TooLarge, WeightedTask }
 import random
 import unix { Process }
 
@@ -73,7 +73,41 @@ fn verify_drawn_chains(count: Size, fineness: Int, edit rng: random.Rng) {
   )
 }
 
+fn timed_tasks(what: Str, tasks: [WeightedTask], links: [Link]) -> Plan<i128> {
+  timed_plan(what, links, given => dofirst.least_waiting_with_links(tasks, given))
+}
+
+fn in_thousandths(tasks: [WeightedTask]) -> List<Check> {
+  tasks.map(task => Check {
+    duration: task.duration,
+    rejects: Chance { times: task.importance, out_of: 1000 },
+  })
+}
+
+// In each job of 16, the first 15 tasks come before the last.
+fn verify_jobs() {
+  tasks = List.filled_by(96_000, index => WeightedTask {
+    duration: 1 + index * index % 997,
+    importance: 1 + index % 29,
+  })
+
+  links = List
+    .filled_by(tasks.size, first => Link { first, second: first / 16 * 16 + 15 })
+    .filter(link => link.first != link.second)
+  waiting = timed_tasks("jobs of 16 tasks", tasks, links)
+  verify(
+    waiting.cost == 19_040_939_431_551 and waiting.original_cost == 34_489_659_039_843,
+    "the costs of jobs of 16 tasks",
+  )
+
+  rejection = timed_checks("jobs of 16 checks", in_thousandths(tasks[..9600]), links[..9000])
+  costs = [rejection.cost, rejection.original_cost].map(cost => cost.to_float().to_fixed(6))
+  verify(costs == ["395.683128", "29035.505479"], "the costs of jobs of 16 checks")
+}
+
 fn main() {
+  verify_jobs()
+
   var rng = random.new(1)
   for _ in 0..4 {
     verify_drawn_chains(60_000, 1000, edit rng)
