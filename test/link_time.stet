@@ -105,10 +105,55 @@ fn verify_jobs() {
   verify(costs == ["395.683128", "29035.505479"], "the costs of jobs of 16 checks")
 }
 
+// Each job of 16 has its own drawn links, besides any that make its last step wait for the rest.
+// Its steps are scattered through the list.
+fn verify_drawn_jobs(links_each: Int, has_last_step: Bool, edit rng: random.Rng) {
+  tasks = List.filled_by(48_000, _ => WeightedTask {
+    duration: rng.below(1000),
+    importance: rng.below(30),
+  })
+
+  what = "jobs with {links_each} drawn links{if has_last_step { " and a last step" } else { "" }}"
+  _ = timed_tasks(
+    "tasks in {what}",
+    tasks,
+    job_links(tasks.size, links_each, has_last_step, edit rng),
+  )
+  _ = timed_checks(
+    "checks in {what}",
+    in_thousandths(tasks[..4800]),
+    job_links(4800, links_each, has_last_step, edit rng),
+  )
+}
+
+fn job_links(
+  count: Size,
+  links_each: Int,
+  has_last_step: Bool,
+  edit rng: random.Rng,
+) -> List<Link> {
+  var indexes = List.filled_by(count, index => index), links = List<Link>()
+  rng.shuffle(edit indexes)
+  for job in indexes.chunks(16) {
+    if has_last_step {
+      links.append(job[..15].map(first => Link { first, second: job[15] }))
+    }
+
+    for _ in 0..links_each {
+      later = 1 + rng.below(15)
+      links.push(Link { first: job[rng.below(later)], second: job[later] })
+    }
+  }
+
+  links
+}
+
 fn main() {
+  var rng = random.new(1)
+  for links_each in [1, 0, 4, 12, 30] { verify_drawn_jobs(links_each, true, edit rng) }
+  for links_each in [12, 30] { verify_drawn_jobs(links_each, false, edit rng) }
   verify_jobs()
 
-  var rng = random.new(1)
   for _ in 0..4 {
     verify_drawn_chains(60_000, 1000, edit rng)
     verify_drawn_chains(15_000, 1 << 53, edit rng)

@@ -153,3 +153,18 @@ pub fn refused_group(size: Int, links: [Link]) -> LargeGroup? {
     .filter(group => group.size > 16)
     .min_by(group => group.lowest_index)
 }
+
+// Returns links that put the tasks in stages, with a few left out. So many tasks wait for the same
+// ones as another does, and are awaited by the same ones, or nearly.
+pub fn random_stages(edit rng: random.Rng, size: Int) -> List<Link> {
+  stages = List.filled_by(size, _ => rng.below(3))
+  one_in = [3, 8, 1000][rng.below(3)]
+  var links = List<Link>()
+  for first, stage in stages {
+    for second, later in stages {
+      if later == stage + 1 and rng.below(one_in) != 0 { links.push(Link { first, second }) }
+    }
+  }
+
+  links
+}

@@ -155,3 +155,11 @@ test "agrees with a search of every set, when ratios are nearly tied" (seed: u64
     expect time_over_all_rolls(checks, cheapest_rejection_with_links(checks, links).order) == least
   }
 }
+
+test "agrees with a search of every set, for jobs that go in stages" (seed: u64) {
+  var rng = random.new(seed)
+  for size in 4..=10 {
+    links = linked_model.random_stages(edit rng, size)
+    expect_least_cost(edit rng, size, links)
+  }
+}

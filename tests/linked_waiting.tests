@@ -116,3 +116,11 @@ test "agrees with a search of every set, for a tree of 22 with implied links" {
   implied = linked_model.implied_by(24, tree).filter(_ => rng.below(4) == 0)
   expect_least_cost(edit rng, 24, tree + implied)
 }
+
+test "agrees with a search of every set, for jobs that go in stages" (seed: u64) {
+  var rng = random.new(seed)
+  for size in 4..=10 {
+    links = linked_model.random_stages(edit rng, size)
+    expect_least_cost(edit rng, size, links)
+  }
+}
