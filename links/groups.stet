@@ -60,7 +60,7 @@ fn tangled_groups(size: Size, links: [Link], workable: [Int]) -> List<Group> fai
 
   is_flagged = flag_tangles(links, workable)
   followers = followers_of(size, links)
-  awaited = followers_of(size, links.map(link => Link { first: link.second, second: link.first }))
+  awaited = followers_of(size, reversed_links(links))
 
   var groups = List<Group>(), is_grouped = List.filled(size, false)
   for lowest_index in 0..size {

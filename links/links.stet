@@ -107,6 +107,10 @@ fn workable_order(size: Size, links: [Link]) -> List<Int> fails LinkProblem {
   order
 }
 
+fn reversed_links(links: [Link]) -> List<Link> {
+  links.map(link => Link { first: link.second, second: link.first })
+}
+
 // Returns the tasks that wait directly for each task, once for each link.
 fn followers_of(size: Size, links: [Link]) -> List<List<Int>> {
   proved require are_known(links, size)

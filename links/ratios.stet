@@ -109,46 +109,58 @@ fn search_group<R: Run>(
   arrange(group.members, places)
 }
 
-// Finds the cheapest run of each set that can come first, and returns the order for the whole set.
+// Some of a group's tasks, in an order that the group could open with.
+data Opening<R: Owned> { order: List<Int>, run: R }
+
+// Makes the openings one task longer, again and again, and keeps the cheapest for each set of
+// tasks.
 fn search_runs<R: Run>(tasks: [R], links: [Link], workable: ProofOnly<List<Int>>) -> List<Int> {
   proved require tasks.size <= max_tangled_group, is_workable(workable, tasks.size, links)
   claim is_workable(result, tasks.size, links)
 
   followers = follower_sets(tasks.size, links)
-  var runs: List<R?> = [R.empty()], lasts: List<Place?> = [none]
-  for set in 1..whole_set(tasks.size) + 1 {
-    invariant runs.size == set and lasts.size == set and are_lasts(lasts, tasks.size)
-    invariant every each in 0..set {
-      if can_come_first(each, followers) { runs[each] is not none }
-    }
+  awaited = follower_sets(tasks.size, reversed_links(links))
+  var by_ratio = List.filled_by(tasks.size, index => index)
+  by_ratio.sort_with((a, b) => tasks[a].has_better_ratio(tasks[b]))
 
-    var best: R? = none, best_last: Place? = none
-    if can_come_first(set, followers) {
-      proof some_task_can_end(set, workable, followers, links)
-      for last, task in tasks {
-        invariant (best is none) == (best_last is none)
-        invariant if best_last is some(place) {
-          place < tasks.size and can_end(set, place, followers)
-        } else {
-          every each in 0..last { not can_end(set, each, followers) }
-        }
-
-        if not can_end(set, last, followers) { continue }
-        proof the_rest_can_come_first(set, last, followers)
-        front = runs[without_task(set, last)] else panic("the rest of the set can come first too")
-        run = front.followed_by(task)
-        if best is some(rival) and rival.costs_less(run) { continue }
-        (best, best_last) = (run, last)
+  var openings = Map<TaskSet, Opening<R>>()
+  openings[0] = Opening { order: [], run: R.empty() }
+  for _ in 0..tasks.size {
+    var longer = Map<TaskSet, Opening<R>>()
+    for done, opening in openings {
+      for next in worth_trying(done, by_ratio, followers, awaited) {
+        (set, run) = (with_task(done, next), opening.run.followed_by(tasks[next]))
+        if longer.get(set) is some(rival) and not run.costs_less(rival.run) { continue }
+        longer[set] = Opening { order: opening.order + [next], run }
       }
     }
 
-    runs.push(best)
-    lasts.push(best_last)
+    openings = longer
   }
 
-  proof unwound_order_keeps_links(whole_set(tasks.size), lasts, followers, links)
-  proof each_once_is_an_order(unwound(whole_set(tasks.size), lasts), tasks.size)
-  unwind(tasks.size, lasts)
+  whole = openings.swap_remove(whole_set(tasks.size)) else panic("the links have no circle")
+  whole.order
+}
+
+// Returns the ready tasks, leaving out any that's outdone by another: one with a ratio that's as
+// good, and which all of its followers wait for too.
+//
+// An order that begins `outdone, between, better` gains nothing by that. If `better` has a ratio as
+// good as the run `between`, it can move to the front, and if not, `outdone` can move behind it.
+fn worth_trying(
+  done: TaskSet,
+  by_ratio: [Int],
+  followers: [TaskSet],
+  awaited: [TaskSet],
+) -> List<Place> {
+  var chosen = List<Place>()
+  for task in by_ratio {
+    if includes(done, task) or not is_subset(awaited[task], done) { continue }
+    if chosen.any(better => is_subset(followers[task], followers[better])) { continue }
+    chosen.push(task)
+  }
+
+  chosen
 }
 
 // Returns a rank for each task, such that it's best to do the lowest that's ready.

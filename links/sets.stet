@@ -1,5 +1,5 @@
 // Sets of a few tasks, for the searches. A set's best order is the best order of all but one of its
-// tasks, and then that one. So a search goes through the sets and records each one's last task.
+// tasks, and then that one. So a search only has to keep one order for each set.
 
 part of dofirst
 
@@ -46,6 +46,14 @@ fn overlap(a: TaskSet, b: TaskSet) -> Bool {
   a & b != 0
 }
 
+fn is_subset(part: TaskSet, whole: TaskSet) -> Bool {
+  claim result == every task in 0..max_linked_deadlines {
+    if has_task(part, task) { has_task(whole, task) }
+  }
+
+  part & ~whole == 0
+}
+
 // Returns the set that waits directly for each task.
 fn follower_sets(size: Size, links: [Link]) -> List<TaskSet> {
   proved require size <= max_linked_deadlines, are_known(links, size)
@@ -64,13 +72,6 @@ fn can_end(set: TaskSet, task: Place, followers: [TaskSet]) -> Bool {
   require task < followers.size
 
   includes(set, task) and not overlap(set, followers[task])
-}
-
-// True if nothing in the set waits for a task outside it.
-fn can_come_first(set: TaskSet, followers: [TaskSet]) -> Bool {
-  require followers.size <= max_linked_deadlines
-
-  every task, waiters in followers { includes(set, task) or not overlap(set, waiters) }
 }
 
 // Returns the order of all the tasks, given each set's last task.

@@ -3,40 +3,6 @@
 
 part of dofirst
 
-proof fn the_rest_can_come_first(set: TaskSet, last: Place, followers: [TaskSet]) {
-  require last < followers.size <= max_linked_deadlines
-  require can_come_first(set, followers), can_end(set, last, followers)
-  claim can_come_first(without_task(set, last), followers)
-}
-
-spec fn ends_each_set(lasts: [Place?], followers: [TaskSet]) -> Bool {
-  followers.size <= max_linked_deadlines and every set: TaskSet {
-    if 0 < set < lasts.size and can_come_first(set, followers) {
-      lasts[set] is some(last) and last < followers.size and can_end(set, last, followers)
-    }
-  }
-}
-
-proof fn unwound_order_keeps_links(
-  set: TaskSet,
-  lasts: [Place?],
-  followers: [TaskSet],
-  links: [Link],
-) {
-  require are_follower_sets(followers, links), ends_each_set(lasts, followers)
-  require set < lasts.size, can_come_first(set, followers)
-  decreases set
-  claim lists_set(unwound(set, lasts), set, followers.size)
-    and keeps_links(unwound(set, lasts), links)
-
-  if set > 0 and lasts[set] is some(last) {
-    rest = without_task(set, last)
-    the_rest_can_come_first(set, last, followers)
-    unwound_order_keeps_links(rest, lasts, followers, links)
-    ending_keeps_links(unwound(rest, lasts), last, set, followers, links)
-  }
-}
-
 // The members' places in their group, in the order that they're done.
 spec fn places_in(members: [Int], order: [Int]) -> [Int] {
   last = order.last() else return []
