@@ -171,6 +171,30 @@ pub proof fn no_saving_is_hidden(checks: [Check], links: [Link], keep: Bool) {
   claim if dofirst.cheapest_rejection_with_links(checks, links, keep) returns plan {
     shows_its_saving(plan)
   }
+
+  if dofirst.cheapest_rejection_with_links(checks, links, keep) returns plan {
+    chain = dofirst.arranged(checks, plan.order)
+    prove every original: List<Int> {
+      if dofirst.is_order(original, checks.size)
+          and has_costs_of(plan, chain, dofirst.arranged(checks, original)) {
+        shows_its_saving(plan)
+      }
+    } by {
+      costs_show_saving(plan, chain, dofirst.arranged(checks, original))
+    }
+  }
+}
+
+spec fn has_costs_of(plan: Plan<Fraction>, chain: [Check], listed: [Check]) -> Bool {
+  (best, original) = (dofirst.time_spent(chain), dofirst.time_spent(listed))
+  plan.cost.equals(best, dofirst.outcomes(listed))
+    and plan.original_cost.equals(original, dofirst.outcomes(listed))
+    and plan.saving.equals(original - best, dofirst.outcomes(listed))
+}
+
+proof fn costs_show_saving(plan: Plan<Fraction>, chain: [Check], listed: [Check]) {
+  require has_costs_of(plan, chain, listed)
+  claim shows_its_saving(plan)
 }
 
 spec fn shows_its_saving(plan: Plan<Fraction>) -> Bool {

@@ -16,8 +16,8 @@ pub spec fn leads_through(first: Int, second: Int, links: [Link], most: Int) -> 
   }
 }
 
-pub spec fn is_implied(link: Link, links: [Link]) -> Bool {
-  any most: Int { leads_through(link.first, link.second, links, most) }
+pub spec fn is_implied(first: Int, second: Int, links: [Link]) -> Bool {
+  any most: Int { leads_through(first, second, links, most) }
 }
 
 // True if the task has links from two different tasks, and neither link is implied.
@@ -27,8 +27,8 @@ pub spec fn has_two_leaders(index: Int, links: [Link]) -> Bool {
       a.second == index
         and b.second == index
         and a.first != b.first
-        and not is_implied(a, links)
-        and not is_implied(b, links)
+        and not is_implied(a.first, index, links)
+        and not is_implied(b.first, index, links)
     }
   }
 }
@@ -41,10 +41,20 @@ fn Forest.of(links: [Link], workable: [Int]) -> Forest {
   claim result.turns.size == workable.size and is_forest_of(result, links)
 
   var turns = List<Size>.filled(workable.size, 0)
-  for turn, index in workable { turns[index] = turn }
+  proof order_has_no_repeats(workable, workable.size)
+  for turn, index in workable {
+    invariant turns.size == workable.size
+      and every done in 0..turn { turns[workable[done]] == done }
+
+    turns[index] = turn
+  }
+
+  proof turns_rise(turns, workable, links)
 
   var leaders = List<Int?>.filled(workable.size, none)
-  for link in links {
+  for at, link in links {
+    invariant is_forest_of(Forest { turns, leaders }, links[..at])
+
     if leaders[link.second] is some(rival) and turns[rival] > turns[link.first] { continue }
     leaders[link.second] = link.first
   }
@@ -60,10 +70,13 @@ fn flag_tangles(links: [Link], workable: [Int]) -> List<Bool> {
   forest = Forest.of(links, workable)
   shortcuts = forest.shortcuts(workable)
   var flags = List.filled(workable.size, false)
-  for link in links {
+  for at, link in links {
+    invariant flags.size == workable.size and are_failed_climbs(flags, forest, links[..at])
+
     if not forest.climbs_to(link.first, link.second, shortcuts) { flags[link.second] = true }
   }
 
+  proof failed_climbs_are_tangles(flags, forest, links)
   flags
 }
 
@@ -75,7 +88,10 @@ fn Forest.shortcuts(self, workable: [Int]) -> List<Int> {
 
   var shortcuts = List.filled_by(@turns.size, index => @leaders[index] else index)
   var depths = List.filled(@turns.size, 0)
-  for index in workable {
+  for turn, index in workable {
+    invariant are_shortcuts(shortcuts, self)
+    invariant depths.size == @turns.size and every depth in depths { 0 <= depth <= turn }
+
     leader = @leaders[index] else continue
     (near, far) = (shortcuts[leader], shortcuts[shortcuts[leader]])
     depths[index] = depths[leader] + 1
@@ -93,6 +109,10 @@ fn Forest.climbs_to(self, goal: Int, start: Int, shortcuts: [Int]) -> Bool {
 
   var index = start
   while @turns[index] > @turns[goal] {
+    invariant 0 <= index < @turns.size
+      and is_above(goal, index, self) == is_above(goal, start, self)
+    decreases @turns[index]
+
     leader = @leaders[index] else return false
     index = if @turns[shortcuts[index]] >= @turns[goal] { shortcuts[index] } else { leader }
   }

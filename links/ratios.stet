@@ -120,15 +120,24 @@ fn search_runs<R: Run>(tasks: [R], links: [Link], workable: ProofOnly<List<Int>>
 
   followers = follower_sets(tasks.size, links)
   awaited = follower_sets(tasks.size, reversed_links(links))
-  var by_ratio = List.filled_by(tasks.size, index => index)
-  by_ratio.sort_with((a, b) => tasks[a].has_better_ratio(tasks[b]))
+  prove are_awaited_sets(awaited, links)
+  by_ratio = order_by_ratio(tasks)
 
   var openings = Map<TaskSet, Opening<R>>()
   openings[0] = Opening { order: [], run: R.empty() }
-  for _ in 0..tasks.size {
+  for turn in 0..tasks.size {
+    invariant openings.size > 0 and are_openings(openings, turn, tasks.size, links)
+
     var longer = Map<TaskSet, Opening<R>>()
     for done, opening in openings {
-      for next in worth_trying(done, by_ratio, followers, awaited) {
+      invariant are_openings(longer, turn + 1, tasks.size, links)
+      invariant longer.size > 0 or _rest.size() == openings.size
+
+      candidates = worth_trying(done, by_ratio, followers, awaited)
+      proof opening_can_grow(opening.order, done, awaited, workable, links)
+      for at, next in candidates {
+        invariant are_openings(longer, turn + 1, tasks.size, links) and (at == 0 or longer.size > 0)
+
         (set, run) = (with_task(done, next), opening.run.followed_by(tasks[next]))
         if longer.get(set) is some(rival) and not run.costs_less(rival.run) { continue }
         longer[set] = Opening { order: opening.order + [next], run }
@@ -138,8 +147,24 @@ fn search_runs<R: Run>(tasks: [R], links: [Link], workable: ProofOnly<List<Int>>
     openings = longer
   }
 
-  whole = openings.swap_remove(whole_set(tasks.size)) else panic("the links have no circle")
+  whole = openings.values().first() else panic("the links have no circle")
+  proof ready_tasks_keep_links(whole.order, tasks.size, links)
   whole.order
+}
+
+// There are few enough tasks to insert each in its place.
+fn order_by_ratio<R: Run>(tasks: [R]) -> List<Int> {
+  claim are_indexes(result, tasks.size) and every index in 0..tasks.size { result.has(index) }
+
+  var order = List<Int>()
+  for index, task in tasks {
+    invariant are_indexes(order, index) and every each in 0..index { order.has(each) }
+
+    first_worse = order.find_where(other => task.has_better_ratio(tasks[other]))
+    order.insert(first_worse else order.size, index)
+  }
+
+  order
 }
 
 // Returns the ready tasks, leaving out any that's outdone by another: one with a ratio that's as
@@ -153,9 +178,16 @@ fn worth_trying(
   followers: [TaskSet],
   awaited: [TaskSet],
 ) -> List<Place> {
+  proved require followers.size == awaited.size <= max_tangled_group,
+    are_indexes(by_ratio, awaited.size)
+  claim every task in result { task < awaited.size and can_start(task, done, awaited) }
+  claim if result.is_empty() {
+    every task in by_ratio { not can_start(task, done, awaited) }
+  }
+
   var chosen = List<Place>()
   for task in by_ratio {
-    if includes(done, task) or not is_subset(awaited[task], done) { continue }
+    if not can_start(task, done, awaited) { continue }
     if chosen.any(better => is_subset(followers[task], followers[better])) { continue }
     chosen.push(task)
   }
@@ -169,7 +201,7 @@ fn worth_trying(
 // that has a better ratio. A head is ranked when its block is taken in, or else at the end. So a
 // block's other tasks all rank below its head, and nothing interrupts it once it has begun.
 fn rank_trees<B: Block>(edit blocks: [B], leaders: [Int?], workable: [Int]) -> List<Int> {
-  proved require leaders.size == blocks.size, is_order(workable, blocks.size)
+  proved require leaders.size == workable.size == blocks.size, are_indexes(workable, blocks.size)
   proved require every each in leaders {
     if each is some(leader) { 0 <= leader < blocks.size }
   }
@@ -180,25 +212,13 @@ fn rank_trees<B: Block>(edit blocks: [B], leaders: [Int?], workable: [Int]) -> L
   var below = List.filled_by(blocks.size, _ => Heap<Int>()), finished = List<Int>()
   var ranks = List.filled(blocks.size, 0), ranked = 0
   for turn, head in reverse workable {
-    invariant are_indexes(finished, blocks.size)
-      and every heap in below { are_indexes(heap.items(), blocks.size) }
-    invariant ranked + finished.size + below.sum(heap => heap.size) == blocks.size - turn
+    invariant ranks.size == leaders.size and below.size == leaders.size and ranked >= 0
+    invariant are_indexes(finished, leaders.size)
+      and every heap in below { are_indexes(heap.items(), leaders.size) }
+    invariant ranked + finished.size + below.sum(heap => heap.size) == leaders.size - turn
 
     var heads = replace(edit below[head], Heap())
-    spec total = ranked + heads.size
-    prove total <= blocks.size
-    while heads.peek() is some(best) and is_better_block(edit blocks, best, head) {
-      invariant ranks.size == blocks.size and are_indexes(heads.items(), blocks.size)
-      invariant ranked + heads.size == total
-      decreases heads.size
-
-      blocks.edit_two(head, best, (front, back) => front.take_in(edit back))
-      ranks[best] = ranked
-      ranked += 1
-      heads.pop((a, b) => is_better_block(edit blocks, a, b))
-    }
-
-    heads.push(head, (a, b) => is_better_block(edit blocks, a, b))
+    ranked = grow_block(head, edit heads, edit blocks, edit ranks, ranked)
     if leaders[head] is some(leader) {
       merge_heads(edit below[leader], heads, edit blocks)
     } else {
@@ -206,13 +226,45 @@ fn rank_trees<B: Block>(edit blocks: [B], leaders: [Int?], workable: [Int]) -> L
     }
   }
 
-  finished.sort_with((a, b) => is_better_block(edit blocks, a, b))
-  for at, head in finished { ranks[head] = ranked + at }
+  for at, head in sorted_heads(finished, edit blocks) { ranks[head] = ranked + at }
   ranks
+}
+
+// Takes the better blocks among `heads` into the head's own, and then adds that to them. It ranks
+// those that it takes in from `first_rank` on, and returns the next rank.
+fn grow_block<B: Block>(
+  head: Int,
+  edit heads: Heap<Int>,
+  edit blocks: [B],
+  edit ranks: [Int],
+  first_rank: Int,
+) -> Int {
+  proved require ranks.size == blocks.size,
+    0 <= head < blocks.size,
+    are_indexes(heads.items(), blocks.size)
+  proved require 0 <= first_rank, first_rank + heads.size <= blocks.size
+  claim are_indexes(heads.items(), blocks.size)
+  claim result >= 0 and result + heads.size == first_rank + old heads.size + 1
+
+  var rank = first_rank
+  while heads.peek() is some(best) and is_better_block(edit blocks, best, head) {
+    invariant are_indexes(heads.items(), ranks.size)
+    invariant rank >= 0 and rank + heads.size == first_rank + old heads.size
+    decreases heads.size
+
+    blocks.edit_two(head, best, (front, back) => front.take_in(edit back))
+    ranks[best] = rank
+    rank += 1
+    heads.pop((a, b) => is_better_block(edit blocks, a, b))
+  }
+
+  heads.push(head, (a, b) => is_better_block(edit blocks, a, b))
+  rank
 }
 
 fn is_better_block<B: Block>(edit blocks: [B], a: Int, b: Int) -> Bool {
   require 0 <= a < blocks.size, 0 <= b < blocks.size
+  claim if result { a != b }
 
   a != b and blocks.edit_two(a, b, (block, other) => block.outranks(edit other))
 }
@@ -231,4 +283,54 @@ fn merge_heads<B: Block>(edit heads: Heap<Int>, take more: Heap<Int>, edit block
 
     heads.push(head, (a, b) => is_better_block(edit blocks, a, b))
   }
+}
+
+// A merge sort. With a comparison that edits, `sort_with` takes many minutes to prove, and emptying
+// a heap makes a long list a third slower.
+fn sorted_heads<B: Block>(take heads: List<Int>, edit blocks: [B]) -> List<Int> {
+  proved require are_indexes(heads, blocks.size)
+  claim are_indexes(result, blocks.size) and result.size == old heads.size
+
+  var width = 1
+  while width < heads.size {
+    invariant are_indexes(heads, blocks.size) and heads.size == old heads.size and width > 0
+    decreases heads.size - width
+
+    var merged = List<Int>()
+    while merged.size < heads.size {
+      invariant are_indexes(merged, blocks.size) and merged.size <= heads.size
+      decreases heads.size - merged.size
+
+      middle = min(merged.size + width, heads.size)
+      end = min(middle + width, heads.size)
+      append_merged(heads[merged.size..middle], heads[middle..end], edit merged, edit blocks)
+    }
+
+    heads = merged
+    width *= 2
+  }
+
+  heads
+}
+
+fn append_merged<B: Block>(left: [Int], right: [Int], edit merged: List<Int>, edit blocks: [B]) {
+  proved require are_indexes(left, blocks.size),
+    are_indexes(right, blocks.size),
+    are_indexes(merged, blocks.size)
+  claim are_indexes(merged, blocks.size) and merged.size == old merged.size + left.size + right.size
+
+  var taken = 0
+  for at, head in left {
+    invariant 0 <= taken <= right.size and merged.size == old merged.size + at + taken
+    invariant are_indexes(merged, blocks.size)
+
+    while taken < right.size and is_better_block(edit blocks, right[taken], head) {
+      merged.push(right[taken])
+      taken += 1
+    }
+
+    merged.push(head)
+  }
+
+  merged.extend(right[taken..])
 }

@@ -36,7 +36,8 @@ pub fn cheapest_rejection_with_links(
       and any original: List<Int> {
         is_made_workable(original, checks.size, links) and {
           listed = arranged(checks, original)
-          result.original_cost.equals(time_spent(listed), outcomes(listed))
+          outcomes(listed) == outcomes(checks)
+            and result.original_cost.equals(time_spent(listed), outcomes(listed))
             and result.saving.equals(time_spent(listed) - time_spent(chain), outcomes(listed))
         }
       }
@@ -142,8 +143,15 @@ fn join_pieces(edit pieces: Deque<Tally>) {
 
   if pieces.is_empty() { pieces.push_back(Tally.empty()) }
   while pieces.size > 1 {
+    decreases pieces.size
+
     var joined = Deque<Tally>()
+    spec count = pieces.size
     while pieces.pop_front() is some(front) {
+      invariant 2 * joined.size + pieces.size == count
+        or (pieces.size == 0 and 2 * joined.size == count + 1)
+      decreases pieces.size
+
       joined.push_back(
         if pieces.pop_front() is some(back) { join_tallies(front, back) } else { front }
       )

@@ -74,6 +74,13 @@ fn can_end(set: TaskSet, task: Place, followers: [TaskSet]) -> Bool {
   includes(set, task) and not overlap(set, followers[task])
 }
 
+// True if the task isn't done, and all that it waits for are.
+fn can_start(task: Place, done: TaskSet, awaited: [TaskSet]) -> Bool {
+  require task < awaited.size
+
+  not includes(done, task) and is_subset(awaited[task], done)
+}
+
 // Returns the order of all the tasks, given each set's last task.
 fn unwind(size: Size, lasts: [Place?]) -> List<Int> {
   proved require size <= max_linked_deadlines,

@@ -61,8 +61,151 @@ spec fn are_tangles(flags: [Bool], links: [Link]) -> Bool {
 
 spec fn is_in_tangle(index: Int, links: [Link]) -> Bool {
   every members: List<Int> {
-    if stands_apart(members, links) and members.has(index) {
-      any member in members { has_two_leaders(member, links) }
+    if is_untangled(members, links) { not members.has(index) }
+  }
+}
+
+// True if these tasks are whole groups, and none has two leaders.
+spec fn is_untangled(members: [Int], links: [Link]) -> Bool {
+  stands_apart(members, links) and every index in members { not has_two_leaders(index, links) }
+}
+
+proof fn turns_rise(turns: [Size], workable: [Int], links: [Link]) {
+  require is_workable(workable, turns.size, links)
+  require every turn, index in workable { turns[index] == turn }
+  claim every link in links { turns[link.first] < turns[link.second] }
+
+  order_has_every_index(workable, turns.size)
+  prove every link in links { turns[link.first] < turns[link.second] } by {
+    prove workable.has(link.first) and workable.has(link.second)
+  }
+}
+
+// True if just those tasks are flagged that have a link from a task that isn't above them.
+spec fn are_failed_climbs(flags: [Bool], forest: Forest, links: [Link]) -> Bool {
+  require is_forest(forest), are_known(links, forest.turns.size)
+
+  every index, flag in flags {
+    flag == any link in links {
+      link.second == index and not is_above(link.first, link.second, forest)
+    }
+  }
+}
+
+proof fn failed_climbs_are_tangles(flags: [Bool], forest: Forest, links: [Link]) {
+  require is_forest_of(forest, links), flags.size == forest.turns.size
+  require are_failed_climbs(flags, forest, links)
+  claim are_tangles(flags, links)
+
+  prove every link in links {
+    if is_above(link.first, link.second, forest) {
+      forest.leaders[link.second] == link.first or is_implied(link.first, link.second, links)
+    } else {
+      is_in_tangle(link.second, links)
+    }
+  } by {
+    if is_above(link.first, link.second, forest) {
+      climb_follows_links(link.first, link.second, forest.turns[link.second], forest, links)
+    } else {
+      prove every members: List<Int> {
+        if is_untangled(members, links) { not members.has(link.second) }
+      } by {
+        if members.has(link.second) {
+          links_in_a_tree_climb(link.first, link.second, members, forest, links)
+        }
+      }
+    }
+  }
+}
+
+proof fn climb_follows_links(upper: Int, lower: Int, most: Int, forest: Forest, links: [Link]) {
+  require is_forest_of(forest, links),
+    0 <= upper < forest.turns.size,
+    0 <= lower < forest.turns.size
+  require is_above(upper, lower, forest), upper != lower, most >= forest.turns[lower]
+  decreases forest.turns[lower]
+  claim forest.leaders[lower] == upper or leads_through(upper, lower, links, most)
+
+  if forest.leaders[lower] is some(leader) and leader != upper {
+    climb_follows_links(upper, leader, most - 1, forest, links)
+    prove is_linked(leader, lower, links)
+  }
+}
+
+proof fn climbs_join(upper: Int, middle: Int, lower: Int, forest: Forest) {
+  require is_forest(forest), are_indexes([upper, middle, lower], forest.turns.size)
+  require is_above(upper, middle, forest), is_above(middle, lower, forest)
+  decreases forest.turns[lower]
+  claim is_above(upper, lower, forest)
+
+  if middle != lower and forest.leaders[lower] is some(leader) {
+    climbs_join(upper, middle, leader, forest)
+  }
+}
+
+// So the link from a task's leader is never implied.
+proof fn detour_starts_before_leader(
+  first: Int,
+  second: Int,
+  most: Int,
+  forest: Forest,
+  links: [Link],
+) {
+  require is_forest_of(forest, links), leads_through(first, second, links, most)
+  decreases most
+  claim 0 <= first < forest.turns.size and 0 <= second < forest.turns.size
+  claim forest.leaders[second] is some(leader) and forest.turns[first] < forest.turns[leader]
+
+  prove every last in links {
+    if leads_through(first, last.first, links, most - 1) {
+      0 <= first < forest.turns.size and forest.turns[first] < forest.turns[last.first]
+    }
+  } by {
+    detour_starts_before_leader(first, last.first, most - 1, forest, links)
+  }
+}
+
+// A link that isn't from the leader is implied, so it splits into two shorter ways, which both
+// climb.
+proof fn links_in_a_tree_climb(
+  first: Int,
+  second: Int,
+  members: [Int],
+  forest: Forest,
+  links: [Link],
+) {
+  require is_forest_of(forest, links), is_untangled(members, links), members.has(second)
+  require 0 <= first < forest.turns.size, 0 <= second < forest.turns.size
+  require is_linked(first, second, links) or is_implied(first, second, links)
+  decreases forest.turns[second] - forest.turns[first]
+  claim is_above(first, second, forest)
+
+  if forest.leaders[second] is some(leader) and leader != first {
+    prove every most: Int { not leads_through(leader, second, links, most) } by {
+      if leads_through(leader, second, links, most) {
+        detour_starts_before_leader(leader, second, most, forest, links)
+      }
+    }
+
+    prove is_linked(leader, second, links) and not has_two_leaders(second, links)
+    prove is_implied(first, second, links)
+  }
+
+  prove every most: Int {
+    if leads_through(first, second, links, most) { is_above(first, second, forest) }
+  } by {
+    if links.first_where(link => {
+      link.second == second
+        and (is_linked(first, link.first, links)
+          or leads_through(first, link.first, links, most - 1))
+    }) is some(last) {
+      if not is_linked(first, last.first, links) {
+        detour_starts_before_leader(first, last.first, most - 1, forest, links)
+      }
+
+      links_in_a_tree_climb(first, last.first, members, forest, links)
+      links_in_a_tree_climb(last.first, second, members, forest, links)
+      climbs_join(first, last.first, second, forest)
     }
   }
 }

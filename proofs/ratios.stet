@@ -3,6 +3,57 @@
 
 part of dofirst
 
+// True if each opening has so many tasks, lists its set, and only does a task that's ready.
+spec fn are_openings<R: Run>(
+  openings: Map<TaskSet, Opening<R>>,
+  turns: Int,
+  size: Int,
+  links: [Link],
+) -> Bool {
+  every set, opening in openings {
+    opening.order.size == turns and opens(opening.order, set, size, links)
+  }
+}
+
+spec fn opens(order: [Int], set: TaskSet, size: Int, links: [Link]) -> Bool {
+  opaque
+  takes_ready_tasks(order, size, links)
+    and every task: Place { has_task(set, task) == order.has(task) }
+}
+
+spec fn are_awaited_sets(awaited: [TaskSet], links: [Link]) -> Bool {
+  awaited.size <= max_linked_deadlines and every second in 0..awaited.size {
+    every first: Place {
+      has_task(awaited[second], first) == is_linked(first, second, links)
+    }
+  }
+}
+
+proof fn opening_can_grow(
+  order: [Int],
+  done: TaskSet,
+  awaited: [TaskSet],
+  workable: [Int],
+  links: [Link],
+) {
+  require are_awaited_sets(awaited, links), is_workable(workable, awaited.size, links)
+  require opens(order, done, awaited.size, links), order.size < awaited.size
+  claim any task in 0..awaited.size { can_start(task, done, awaited) }
+  claim every task in 0..awaited.size {
+    if can_start(task, done, awaited) {
+      opens(order + [task], with_task(done, task), awaited.size, links)
+    }
+  }
+
+  prove every task in 0..awaited.size {
+    can_start(task, done, awaited) == is_ready(task, order, links)
+  }
+
+  if every task in 0..awaited.size { not is_ready(task, order, links) } {
+    ready_tasks_run_to_the_end(order, workable, awaited.size, links)
+  }
+}
+
 // The members' places in their group, in the order that they're done.
 spec fn places_in(members: [Int], order: [Int]) -> [Int] {
   last = order.last() else return []
