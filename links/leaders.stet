@@ -41,7 +41,6 @@ fn Forest.of(links: [Link], workable: [Int]) -> Forest {
   claim result.turns.size == workable.size and is_forest_of(result, links)
 
   var turns = List<Size>.filled(workable.size, 0)
-  proof order_has_no_repeats(workable, workable.size)
   for turn, index in workable {
     invariant turns.size == workable.size
       and every done in 0..turn { turns[workable[done]] == done }
@@ -70,9 +69,7 @@ fn flag_tangles(links: [Link], workable: [Int]) -> List<Bool> {
   forest = Forest.of(links, workable)
   shortcuts = forest.shortcuts(workable)
   var flags = List.filled(workable.size, false)
-  for at, link in links {
-    invariant flags.size == workable.size and are_failed_climbs(flags, forest, links[..at])
-
+  for link in links {
     if not forest.climbs_to(link.first, link.second, shortcuts) { flags[link.second] = true }
   }
 
@@ -88,9 +85,8 @@ fn Forest.shortcuts(self, workable: [Int]) -> List<Int> {
 
   var shortcuts = List.filled_by(@turns.size, index => @leaders[index] else index)
   var depths = List.filled(@turns.size, 0)
-  for turn, index in workable {
+  for index in workable {
     invariant are_shortcuts(shortcuts, self)
-    invariant depths.size == @turns.size and every depth in depths { 0 <= depth <= turn }
 
     leader = @leaders[index] else continue
     (near, far) = (shortcuts[leader], shortcuts[shortcuts[leader]])

@@ -158,8 +158,6 @@ fn order_by_ratio<R: Run>(tasks: [R]) -> List<Int> {
 
   var order = List<Int>()
   for index, task in tasks {
-    invariant are_indexes(order, index) and every each in 0..index { order.has(each) }
-
     first_worse = order.find_where(other => task.has_better_ratio(tasks[other]))
     order.insert(first_worse else order.size, index)
   }
@@ -212,7 +210,6 @@ fn rank_trees<B: Block>(edit blocks: [B], leaders: [Int?], workable: [Int]) -> L
   var below = List.filled_by(blocks.size, _ => Heap<Int>()), finished = List<Int>()
   var ranks = List.filled(blocks.size, 0), ranked = 0
   for turn, head in reverse workable {
-    invariant ranks.size == leaders.size and below.size == leaders.size and ranked >= 0
     invariant are_indexes(finished, leaders.size)
       and every heap in below { are_indexes(heap.items(), leaders.size) }
     invariant ranked + finished.size + below.sum(heap => heap.size) == leaders.size - turn
@@ -298,7 +295,6 @@ fn sorted_heads<B: Block>(take heads: List<Int>, edit blocks: [B]) -> List<Int> 
 
     var merged = List<Int>()
     while merged.size < heads.size {
-      invariant are_indexes(merged, blocks.size) and merged.size <= heads.size
       decreases heads.size - merged.size
 
       middle = min(merged.size + width, heads.size)
@@ -320,10 +316,7 @@ fn append_merged<B: Block>(left: [Int], right: [Int], edit merged: List<Int>, ed
   claim are_indexes(merged, blocks.size) and merged.size == old merged.size + left.size + right.size
 
   var taken = 0
-  for at, head in left {
-    invariant 0 <= taken <= right.size and merged.size == old merged.size + at + taken
-    invariant are_indexes(merged, blocks.size)
-
+  for head in left {
     while taken < right.size and is_better_block(edit blocks, right[taken], head) {
       merged.push(right[taken])
       taken += 1

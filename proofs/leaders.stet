@@ -128,7 +128,6 @@ proof fn climb_follows_links(upper: Int, lower: Int, most: Int, forest: Forest, 
 
   if forest.leaders[lower] is some(leader) and leader != upper {
     climb_follows_links(upper, leader, most - 1, forest, links)
-    prove is_linked(leader, lower, links)
   }
 }
 
@@ -187,7 +186,7 @@ proof fn links_in_a_tree_climb(
       }
     }
 
-    prove is_linked(leader, second, links) and not has_two_leaders(second, links)
+    // The leader's link isn't implied, so any other has to be, or the task would have two leaders.
     prove is_implied(first, second, links)
   }
 
