@@ -1,6 +1,6 @@
 // Links that other links already imply.
 
-import dofirst { Chance, Check, LargeGroup, Link, WeightedTask }
+import dofirst { Chance, Check, DueTask, LargeGroup, Link, WeightedTask }
 import random
 import ./linked_model { links_of }
 
@@ -105,5 +105,24 @@ test "implied links change no refusal and neither cost, wherever they're listed"
   for one_in in [1, 3, 30] {
     implied = linked_model.implied_by(size, links).filter(_ => rng.below(one_in) == 0)
     expect answers(checks, linked_model.restated(edit rng, links + implied)) == expected
+  }
+}
+
+test "implied links change neither cost for the two goals with deadlines" (seed: u64) {
+  var rng = random.new(seed)
+  tasks = List.filled_by(9, _ => DueTask { duration: rng.below(6), deadline: rng.below(25) })
+  links = linked_model.random_links(edit rng, tasks.size)
+  more = links + linked_model.implied_by(tasks.size, links)
+  for (plan, with_implied) in [
+    (
+      dofirst.least_lateness_with_links(tasks, links),
+      dofirst.least_lateness_with_links(tasks, more),
+    ),
+    (
+      dofirst.fewest_missed_deadlines_with_links(tasks, links),
+      dofirst.fewest_missed_deadlines_with_links(tasks, more),
+    ),
+  ] {
+    expect with_implied.cost == plan.cost and with_implied.original_cost == plan.original_cost
   }
 }
