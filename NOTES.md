@@ -26,3 +26,4 @@ None.
 - If the durations and the importances both add up to too much, the refusal names the durations.
 - The first unknown index is the first that's met in reading the links as I gave them, each from its first task to its second.
 - Where there are several circles, repeating or reordering the links doesn't change which one is named.
+- Adding an implied link may change which of several equally good orders I get.

@@ -138,7 +138,18 @@ A call fails with `TooLarge` as above, or else with the first `LinkProblem` that
 | `:list_too_long(size)` | The size of a list that's over the limit of 20 |
 | `:group_too_large(group)` | The `size` and `lowest_index` of a group that's over the limit of 16. Of several, it's the one with the lowest index |
 
-As one chain, as one task that the rest wait for, or as jobs of four steps, 100,000 tasks or 10,000 checks in thousandths usually take about a tenth of a second. A chain of checks can take longer, as its exact ratios grow: the slowest 10,000 that have been tried take 2 seconds, and 100,000 random ones took 20. A list of 20 deadlines takes 0.2 seconds. A group of 16 takes up to about 5 ms, or 25 ms for checks, so thousands of such groups add up.
+Links usually add little time. These were measured with chances in thousandths, except where they're as fine as a float's:
+
+| List | Time |
+|-|-|
+| 100,000 tasks as a chain or a tree, with or without implied links | 0.1 seconds |
+| A chain of 100,000 checks | 0.6 seconds, or 3 with fine chances |
+| Jobs of 16 in which 15 steps come before the last | 0.2 seconds for 96,000 tasks, and 0.05 for 9,600 checks |
+| 20 deadlines | 0.2 seconds |
+
+Two kinds of list stay slow:
+- **Thousands of groups that aren't trees, and have many unlike steps to choose from at once.** The slowest found is a job of 16 whose last step waits for seven separate two-step chains and one more step. As such jobs, 96,000 tasks took 7 seconds, 9,600 checks took 1.5, and 96,000 checks took 16.
+- **A very long chain of checks whose ratios are almost tied all along it,** so that each step needs exact arithmetic. A chain of 100,000 checks that are all the same, but for a quicker one at the end, took 8 seconds, or 49 with fine chances.
 
 ## Keeping your order when nothing is saved
 A plan follows its goal's rule even if your list was just as good, so it may shuffle the tasks, and change which are late, for a saving of 0. To stop that, pass `keep_order_if_no_saving: true` to any of the eight functions, as its last argument.
@@ -184,13 +195,13 @@ Your order is only kept if you ask and the saving is exactly 0. Otherwise `least
 
 Unless your order is kept, `fewest_missed_deadlines` does the on-time tasks by deadline, and then the late ones by deadline, with ties in their original order. It never sets a task aside while keeping one that's due no later and is either longer, or as long and listed after it.
 
-Every `Fraction` is in lowest terms.
+Every `Fraction` is in lowest terms, and `compare` agrees with the exact values of any two. With or without links, a plan's cost compares as less than its original cost if anything is saved, and as equal otherwise.
 
 `Chance.of` accepts just the chances from 0 to 1 whose `out_of` is positive, keeps both numbers as they were given, and never panics.
 
-The claims are at the top of those functions in goals/, under `Fraction` in fraction.stet, and in proved.stet. Their lemmas are in proofs/.
+The claims are at the top of those functions in goals/, under `Fraction` and in `compare` in fraction.stet, and in proved.stet. Their lemmas are in proofs/.
 
-**Where the proofs stop:** They end at the plan or failure that's returned. They take the cost of any other order from a short `spec fn` beside its goal, and can't tell whether your checks are really independent. They rely on the claims of Stet's own sort, heap and big integers, some of which Stet assumes, and on having enough memory. `cheapest_rejection` also needs enough stack for recursions that halve the list.
+**Where the proofs stop:** They end at the plan or failure that's returned. They take the cost of any other order from a short `spec fn` beside its goal, and can't tell whether your checks are really independent. They rely on the claims of Stet's own sort, heap and big integers, some of which Stet assumes, and on having enough memory. `cheapest_rejection` and `compare` also need enough stack for recursions that halve a list or a number.
 
 **Checked on every call:** The range of a duration, an importance or a chance is checked where you build it.
 
@@ -209,22 +220,25 @@ For each of the four goals, every list and any links, whether or not you ask to 
 - An empty list of links gives the same plan as the function without links.
 - A call always ends. It fails just when one of the refusals applies, and gives the first kind that does. The index, circle, list size or group that it names really has that problem.
 
+For least waiting and cheapest rejection, a group is refused only if it has more than 16 tasks, and one of them has two links that aren't implied, from different tasks. No list with such a group is planned.
+
 For least lateness and fewest missed deadlines:
 - No other order that keeps the links has a lower cost, so the saving is never negative. No task is late if such an order would meet every deadline.
 - A call never panics.
 
 For fewest missed deadlines, the cost is the number of late tasks. Unless your order is kept, a late task only comes before an on-time one if that one, or a task between them, waits for it.
 
-The claims are at the top of the four functions in links/, and in proved.stet. They stop where those without links do.
+The claims are at the top of the four functions in links/, and in proved.stet. What counts as implied is at the top of links/leaders.stet. They stop where those without links do.
 
 **Checked on every call:** For least waiting and cheapest rejection, that the saving isn't negative, and for least waiting, that the totals of a part of the list fit in an Int. Only a bug could make either false, and the call would then panic. It's proved that those calls have no other panic. All that's proved about them, here and below, is for calls that don't panic in this way.
 
 **Only tested:**
-- **That no other order does better, for least waiting and cheapest rejection.** They search each group that isn't a tree, and then use Horn's rule for trees (links/ratios.stet). They're compared with every order of up to 7 tasks, and with a separate exact search on lists of up to 24.
+- **That no other order does better, for least waiting and cheapest rejection.** They search each group that isn't a tree, and then use Horn's rule for trees (links/ratios.stet). They're compared with every order of up to 7 tasks, and with a separate exact search on lists of up to 24. For checks, two ratios are first compared by floats that lie on either side of them (bounds.stet), and exactly if those overlap. That the floats do lie on either side is tested against exact fractions.
+- That adding an implied link changes no refusal and neither cost. It's tried on drawn lists of up to 46 tasks, or 9 for the goals with deadlines.
 - That repeating or reordering links changes no plan and no circle.
 - That of several groups over the limit, the lowest is named.
 - How a `LinkProblem` prints.
-- That 100,000 tasks, or 10,000 checks in thousandths, take seconds at most, as trees or as jobs of four steps, by test/linked.stet. Other lists can take much longer: 100,000 tasks in groups of 16 have taken 49 seconds, and a chain of 100,000 checks 5 minutes (REVIEWS.md).
+- That 100,000 tasks, or 10,000 checks in thousandths, take seconds at most, as trees or as jobs of four steps, by test/linked.stet. That links add little time to chains of up to 100,000 checks, or to thousands of jobs of 16, by test/link_time.stet. The two slow kinds of list above were only timed by hand.
 
 ## What's proved about keeping your order
 Besides the above, for each of the four goals, with or without links, when you ask:
