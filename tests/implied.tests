@@ -43,6 +43,21 @@ test "a group of 17 is refused until one of a task's two links is implied" {
   expect dofirst.least_waiting_with_links(unit_tasks(17), links + links_of([(1, 2)])).cost == 153
 }
 
+test "a chain with an implied link isn't named when a later group is refused" {
+  chain = List.filled_by(16, first => (first, first + 1)) + [(0, 2)]
+  funnel = List.filled_by(18, at => (17 + at, 35))
+  links = links_of(chain + funnel)
+  expect dofirst.least_waiting_with_links(unit_tasks(36), links) fails :group_too_large(group)
+    and group == LargeGroup { size: 19, lowest_index: 17 }
+}
+
+test "repeating a link doesn't make it implied" {
+  star = List.filled_by(16, at => (0, at + 1))
+  links = links_of(star + [(1, 16), (2, 16), (1, 16), (2, 16)])
+  expect dofirst.least_waiting_with_links(unit_tasks(17), links) fails :group_too_large(group)
+    and group == LargeGroup { size: 17, lowest_index: 0 }
+}
+
 // Returns two trees, bushy or deep, with up to two more links in each that may tangle it.
 fn nearly_trees(edit rng: random.Rng, size: Int) -> List<Link> {
   var pairs = List<(Int, Int)>()

@@ -162,6 +162,14 @@ test "a list that breaks a link is made workable, and changed no further" {
   expect dofirst.least_lateness_with_links(tasks, links).order == [3, 2, 1, 0]
 }
 
+test "a list of checks that breaks every link is turned round, for a saving of 0" {
+  backward = List.filled_by(17, first => List.filled_by(first, second => (first, second)))
+  links = backward.flat_map(pairs => links_of(pairs))
+  plan = dofirst.cheapest_rejection_with_links(List.filled(17, check(1, 1, 2)), links, true)
+  expect plan.order == List.filled_by(17, turn => 16 - turn)
+  expect "{plan.cost} {plan.original_cost} {plan.saving}" == "131071/65536 131071/65536 0"
+}
+
 test "with links, I get my order made workable if nothing is saved, and otherwise the usual plan" (
   seed: u64,
 ) {

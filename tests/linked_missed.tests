@@ -12,6 +12,13 @@ test "a late task comes early if tasks that are on time wait for it" {
   expect plan.cost == 2 and plan.original_cost == 3 and plan.saving == 1
 }
 
+test "two late tasks come early if one that's on time waits for them in turn" {
+  tasks = [task(1, 9), task(2, 1), task(2, 3), task(1, 5), task(4, 2)]
+  plan = fewest_missed_deadlines_with_links(tasks, links_of([(1, 2), (2, 3)]))
+  expect plan.order == [1, 2, 3, 0, 4] and plan.late == [1, 2, 4]
+  expect plan.cost == 3 and plan.original_cost == 4 and plan.saving == 1
+}
+
 test "other late tasks come last, even if they take no time" {
   tasks = [task(0, -1), task(0, -1), task(1, 100)]
   expect fewest_missed_deadlines_with_links(tasks, links_of([(0, 1)])).order == [2, 0, 1]

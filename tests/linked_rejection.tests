@@ -21,6 +21,13 @@ test "links are kept even after a certain rejection" {
   expect plan.order == [2, 1, 0] and "{plan.cost}" == "1"
 }
 
+test "equal costs compare as equal, however the chances were written" {
+  plain = dofirst.cheapest_rejection([check(4, 1, 2), check(6, 1, 3)]).cost
+  checks = [check(6, 2, 6), check(4, 50, 100)]
+  linked = cheapest_rejection_with_links(checks, links_of([(1, 0)])).cost
+  expect "{plain} {linked}" == "7 7" and plain.compare(linked) == 0 and linked.compare(plain) == 0
+}
+
 test "a group of 17 is only planned if it's a tree" {
   checks = List.filled(17, check(1, 1, 2))
   funnel = List.filled_by(16, first => Link { first, second: 16 })

@@ -21,6 +21,13 @@ test "a task may wait for two others, and a link may be repeated" {
   expect plan.cost == 68 and plan.original_cost == 72 and plan.saving == 4
 }
 
+test "a task may go first for the sake of just one of the two that wait for it" {
+  tasks = [task(2, 1), task(3, 1), task(9, 1), task(1, 20)]
+  plan = least_waiting_with_links(tasks, links_of([(0, 2), (1, 2), (1, 3)]))
+  expect plan.order == [1, 3, 0, 2] and plan.finish_times == [6, 3, 15, 4]
+  expect plan.cost == 104 and plan.original_cost == 321 and plan.saving == 217
+}
+
 test "the original cost is that of the list made workable" {
   plan = least_waiting_with_links([task(1, 1), task(2, 1), task(9, 1)], links_of([(2, 0)]))
   expect plan.order == [1, 2, 0] and plan.finish_times == [12, 2, 11]
@@ -45,6 +52,12 @@ test "the largest totals are exact, in a tree and in a tangled group" {
   tasks = [task(0, most), task(most - 1, 0), task(1, 0)]
   links = links_of([(1, 0), (2, each(0, 1))])
   expect least_waiting_with_links(tasks, links).cost == i128(most) * most
+}
+
+test "the durations are refused before the importances, and both before a circle" {
+  (most, circle) = (Int.max_value(), links_of([(0, 1), (1, 0)]))
+  expect least_waiting_with_links(List.filled(2, task(most, most)), circle) fails :total_duration
+  expect least_waiting_with_links(List.filled(2, task(1, most)), circle) fails :total_importance
 }
 
 test "runs whose ratios a float can't tell apart are still ordered" {
