@@ -233,7 +233,7 @@ The claims are at the top of the four functions in links/, and in proved.stet. W
 **Checked on every call:** For least waiting and cheapest rejection, that the saving isn't negative, and for least waiting, that the totals of a part of the list fit in an Int. Only a bug could make either false, and the call would then panic. It's proved that those calls have no other panic. All that's proved about them, here and below, is for calls that don't panic in this way.
 
 **Only tested:**
-- **That no other order does better, for least waiting and cheapest rejection.** They search each group that isn't a tree, and then use Horn's rule for trees (links/ratios.stet). They're compared with every order of up to 7 tasks, and with a separate exact search on lists of up to 24. For checks, two ratios are first compared by floats that lie on either side of them (bounds.stet), and exactly if those overlap. That the floats do lie on either side is tested against exact fractions.
+- **That no other order does better, for least waiting and cheapest rejection.** They search each group that isn't a tree, and then use Horn's rule for trees (links/trees.stet). They're compared with every order of up to 7 tasks, and with a separate exact search on lists of up to 24. For checks, two ratios are first compared by floats that lie on either side of them (bounds.stet), and exactly if those overlap. That the floats do lie on either side is tested against exact fractions.
 - That adding an implied link changes no refusal and neither cost. It's tried on drawn lists of up to 46 tasks, or 9 for the goals with deadlines.
 - That repeating or reordering links changes no plan and no circle.
 - That of several groups over the limit, the lowest is named.
