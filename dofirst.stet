@@ -7,7 +7,7 @@ pub module
 
 part order, deadlines, goals/waiting, goals/lateness, goals/missed, goals/rejection
 part links/links, links/circle, links/sets, links/lateness, links/missed, links/groups
-part links/leaders, links/ratios, links/group_search, links/trees, links/merge_sort
+part links/leaders, links/ratios, links/runs, links/group_search, links/trees, links/merge_sort
 part links/waiting, links/rejection
 part proofs/order, proofs/exchange, proofs/waiting, proofs/lateness, proofs/selections
 part proofs/missed, proofs/ties, proofs/rejection, proofs/links, proofs/linked_lateness

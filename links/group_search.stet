@@ -4,9 +4,10 @@
 part of dofirst
 
 // Returns the group's tasks in the order that would be best if there were no others.
-fn search_group<R: Run>(
-  tasks: [R],
+fn search_group<Task: Plain, Run: ShortRun>(
+  tasks: [Task],
   group: Group,
+  short_run: pure fn(Task) -> Run,
   links: ProofOnly<List<Link>>,
   workable: ProofOnly<List<Int>>,
 ) -> List<Int> {
@@ -19,7 +20,7 @@ fn search_group<R: Run>(
 
   proof group_is_workable(group, workable, tasks.size, links)
   places = search_runs(
-    group.members.map(index => copy tasks[index]),
+    group.members.map(index => short_run(tasks[index])),
     group.links,
     proof_only(places_in(group.members, workable)),
   )
@@ -28,35 +29,40 @@ fn search_group<R: Run>(
 }
 
 // Some of a group's tasks, in an order that the group could open with.
-data Opening<R: Owned> { order: List<Int>, run: R }
+data Opening<Run: Owned> { order: List<Int>, run: Run }
 
 // Makes the openings one task longer, again and again, and keeps the cheapest for each set of
-// tasks.
-fn search_runs<R: Run>(tasks: [R], links: [Link], workable: ProofOnly<List<Int>>) -> List<Int> {
-  proved require tasks.size <= max_tangled_group, is_workable(workable, tasks.size, links)
-  claim is_workable(result, tasks.size, links)
+// tasks. `singles` has each task as a run of its own.
+fn search_runs<Run: ShortRun>(
+  singles: [Run],
+  links: [Link],
+  workable: ProofOnly<List<Int>>,
+) -> List<Int> {
+  proved require singles.size <= max_tangled_group, is_workable(workable, singles.size, links)
+  claim is_workable(result, singles.size, links)
 
-  followers = follower_sets(tasks.size, links)
-  awaited = follower_sets(tasks.size, reversed_links(links))
+  followers = follower_sets(singles.size, links)
+  awaited = follower_sets(singles.size, reversed_links(links))
   prove are_awaited_sets(awaited, links)
-  by_ratio = order_by_ratio(tasks)
+  by_ratio = order_by_ratio(singles)
 
-  var openings = Map<TaskSet, Opening<R>>()
-  openings[0] = Opening { order: [], run: R.empty() }
-  for turn in 0..tasks.size {
-    invariant openings.size > 0 and are_openings(openings, turn, tasks.size, links)
+  var openings = Map<TaskSet, Opening<Run>>()
+  openings[0] = Opening { order: [], run: Run.empty() }
+  for turn in 0..singles.size {
+    invariant openings.size > 0 and are_openings(openings, turn, singles.size, links)
 
-    var longer = Map<TaskSet, Opening<R>>()
+    var longer = Map<TaskSet, Opening<Run>>()
     for done, opening in openings {
-      invariant are_openings(longer, turn + 1, tasks.size, links)
+      invariant are_openings(longer, turn + 1, singles.size, links)
       invariant longer.size > 0 or _rest.size() == openings.size
 
       candidates = worth_trying(done, by_ratio, followers, awaited)
       proof opening_can_grow(opening.order, done, awaited, workable, links)
       for at, next in candidates {
-        invariant are_openings(longer, turn + 1, tasks.size, links) and (at == 0 or longer.size > 0)
+        invariant are_openings(longer, turn + 1, singles.size, links)
+          and (at == 0 or longer.size > 0)
 
-        (set, run) = (with_task(done, next), opening.run.followed_by(tasks[next]))
+        (set, run) = (with_task(done, next), opening.run.joined(singles[next]))
         if longer.get(set) is some(rival) and not run.costs_less(rival.run) { continue }
         longer[set] = Opening { order: opening.order + [next], run }
       }
@@ -66,17 +72,17 @@ fn search_runs<R: Run>(tasks: [R], links: [Link], workable: ProofOnly<List<Int>>
   }
 
   whole = openings.values().first() else panic("the links have no circle")
-  proof ready_tasks_keep_links(whole.order, tasks.size, links)
+  proof ready_tasks_keep_links(whole.order, singles.size, links)
   whole.order
 }
 
 // There are few enough tasks to insert each in its place.
-fn order_by_ratio<R: Run>(tasks: [R]) -> List<Int> {
-  claim are_indexes(result, tasks.size) and every index in 0..tasks.size { result.has(index) }
+fn order_by_ratio<Run: ShortRun>(singles: [Run]) -> List<Int> {
+  claim are_indexes(result, singles.size) and every index in 0..singles.size { result.has(index) }
 
   var order = List<Int>()
-  for index, task in tasks {
-    first_worse = order.find_where(other => task.has_better_ratio(tasks[other]))
+  for index, single in singles {
+    first_worse = order.find_where(other => single.has_better_ratio(singles[other]))
     order.insert(first_worse else order.size, index)
   }
 

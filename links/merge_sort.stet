@@ -5,13 +5,13 @@
 
 part of dofirst
 
-fn sorted_heads<B: Block>(take heads: List<Int>, edit blocks: [B]) -> List<Int> {
-  proved require are_indexes(heads, blocks.size)
-  claim are_indexes(result, blocks.size) and result.size == old heads.size
+fn sorted_heads<Run: LongRun>(take heads: List<Int>, edit runs: [Run]) -> List<Int> {
+  proved require are_indexes(heads, runs.size)
+  claim are_indexes(result, runs.size) and result.size == old heads.size
 
   var width = 1
   while width < heads.size {
-    invariant are_indexes(heads, blocks.size) and heads.size == old heads.size and width > 0
+    invariant are_indexes(heads, runs.size) and heads.size == old heads.size and width > 0
     decreases heads.size - width
 
     var merged = List<Int>()
@@ -20,7 +20,7 @@ fn sorted_heads<B: Block>(take heads: List<Int>, edit blocks: [B]) -> List<Int> 
 
       middle = min(merged.size + width, heads.size)
       end = min(middle + width, heads.size)
-      append_merged(heads[merged.size..middle], heads[middle..end], edit merged, edit blocks)
+      append_merged(heads[merged.size..middle], heads[middle..end], edit merged, edit runs)
     }
 
     heads = merged
@@ -30,15 +30,20 @@ fn sorted_heads<B: Block>(take heads: List<Int>, edit blocks: [B]) -> List<Int> 
   heads
 }
 
-fn append_merged<B: Block>(left: [Int], right: [Int], edit merged: List<Int>, edit blocks: [B]) {
-  proved require are_indexes(left, blocks.size),
-    are_indexes(right, blocks.size),
-    are_indexes(merged, blocks.size)
-  claim are_indexes(merged, blocks.size) and merged.size == old merged.size + left.size + right.size
+fn append_merged<Run: LongRun>(
+  left: [Int],
+  right: [Int],
+  edit merged: List<Int>,
+  edit runs: [Run],
+) {
+  proved require are_indexes(left, runs.size),
+    are_indexes(right, runs.size),
+    are_indexes(merged, runs.size)
+  claim are_indexes(merged, runs.size) and merged.size == old merged.size + left.size + right.size
 
   var taken = 0
   for head in left {
-    while taken < right.size and is_better_block(edit blocks, right[taken], head) {
+    while taken < right.size and is_better_run(edit runs, right[taken], head) {
       merged.push(right[taken])
       taken += 1
     }

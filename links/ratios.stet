@@ -7,36 +7,15 @@
 
 part of dofirst
 
-// The totals of some tasks that are done one straight after another.
-trait Run: Owned + Copy {
-  empty() -> Self
-  followed_by(self, back: Self) -> Self
-
-  // Compares two orders of the same tasks.
-  costs_less(self, other: Self) -> Bool
-
-  // The goal's rule, taking each run as one task.
-  has_better_ratio(self, other: Self) -> Bool
-}
-
-// A task, and those below it in its tree that are best done straight after it. It's a run that may
-// grow as long as the list, so it can put off some of its arithmetic until a comparison needs it.
-trait Block: Owned {
-  // `back` isn't used again.
-  take_in(edit self, edit back: Self)
-
-  // The goal's rule, taking each block as one task.
-  outranks(edit self, edit other: Self) -> Bool
-}
-
-// `tasks` has each task as a run of its own, and `blocks` has it as a block of its own.
-fn best_by_ratio<R: Run, B: Block>(
-  tasks: [R],
-  take blocks: List<B>,
+// The last two parameters make a run of just one task, for the search and for Horn's rule.
+fn best_by_ratio<Task: Plain, Short: ShortRun, Long: LongRun>(
+  tasks: [Task],
   links: [Link],
   original: [Int],
+  short_run: pure fn(Task) -> Short,
+  long_run: pure fn(Task) -> Long,
 ) -> List<Int> fails LinkProblem {
-  proved require blocks.size == tasks.size, is_workable(original, tasks.size, links)
+  proved require is_workable(original, tasks.size, links)
   claim if succeeds {
     is_workable(result, tasks.size, links) and are_groups_plannable(tasks.size, links)
   }
@@ -56,7 +35,7 @@ fn best_by_ratio<R: Run, B: Block>(
       adds_no_link_to(groups[later].members, chained, links)
     }
 
-    chain = search_group(tasks, group, proof_only(links), proof_only(original))
+    chain = search_group(tasks, group, short_run, proof_only(links), proof_only(original))
     added = chain_links(chain)
     proof chaining_makes_no_circle(chain, added, chained, links, heights)
     spec heights = along_chain(heights, chain)
@@ -68,7 +47,7 @@ fn best_by_ratio<R: Run, B: Block>(
     panic("a chain keeps its group's links")
   }
 
-  ranks = rank_trees(edit blocks, Forest.of(chained, workable).leaders, workable)
+  ranks = rank_trees(tasks.map(long_run), Forest.of(chained, workable).leaders, workable)
   order = lowest_ready_first(ranks, chained)
   proof ready_tasks_run_to_the_end(order, workable, tasks.size, chained)
   order

@@ -59,8 +59,7 @@ pub fn cheapest_rejection_with_links(
   if not total_fits(durations) { fail :total_duration }
   original = workable_order(checks.size, links)
 
-  runs = checks.map(check => replay_checks([check]))
-  order = best_by_ratio(runs, checks.map(check => CheckBlock.of(check)), links, original)
+  order = best_by_ratio(checks, links, original, Tally.of, LazyTally.of)
   proof {
     orders_keep_items(checks)
     outcomes_ignore_order(arranged(checks, order), checks)
@@ -77,18 +76,20 @@ pub fn cheapest_rejection_with_links(
   plan
 }
 
-Tally is Run {
+fn Tally.of(check: Check) -> Tally { replay_checks([check]) }
+
+Tally is ShortRun {
   fn empty() -> Tally { replay_checks([]) }
 
-  fn followed_by(self, back: Tally) -> Tally { join_tallies(self, back) }
-
-  fn costs_less(self, other: Tally) -> Bool { @time_spent.compare(other.time_spent) < 0 }
+  fn joined(self, back: Tally) -> Tally { join_tallies(self, back) }
 
   // As for single checks, a run that takes no time goes first even if it never rejects.
   fn has_better_ratio(self, other: Tally) -> Bool {
     if @time_spent.is_zero() { return not other.time_spent.is_zero() }
     @time_spent.mul(other.rejections()).compare(other.time_spent.mul(@rejections())) < 0
   }
+
+  fn costs_less(self, other: Tally) -> Bool { @time_spent.compare(other.time_spent) < 0 }
 }
 
 fn Tally.rejections(self) -> Nat {
@@ -96,22 +97,22 @@ fn Tally.rejections(self) -> Nat {
 }
 
 // An exact tally has a few digits for each of its checks, so working one out at each step along a
-// chain would take quadratic time. A block keeps bounds instead, and its pieces are only joined
-// when another block's ratio is too close for the bounds to tell.
-type CheckBlock { expected_time: Bounds, rejects: Bounds, passes: Bounds, pieces: Deque<Tally> }
+// chain would take quadratic time. A lazy one keeps bounds instead, and its pieces are only joined
+// when another run's ratio is too close for the bounds to tell.
+type LazyTally { expected_time: Bounds, rejects: Bounds, passes: Bounds, pieces: Deque<Tally> }
 
-fn CheckBlock.of(check: Check) -> CheckBlock {
+fn LazyTally.of(check: Check) -> LazyTally {
   Chance { times, out_of } = check.rejects
-  CheckBlock {
+  LazyTally {
     expected_time: Bounds.of(check.duration),
     rejects: Bounds.of_ratio(times, out_of),
     passes: Bounds.of_ratio(out_of - times, out_of),
-    pieces: Deque.of([replay_checks([check])]),
+    pieces: Deque.of([Tally.of(check)]),
   }
 }
 
-CheckBlock is Block {
-  fn take_in(edit self, edit back: CheckBlock) {
+LazyTally is LongRun {
+  fn join(edit self, edit back: LazyTally) {
     @expected_time = @expected_time.add(@passes.mul(back.expected_time))
     @rejects = @rejects.add(@passes.mul(back.rejects))
     @passes = @passes.mul(back.passes)
@@ -126,7 +127,7 @@ CheckBlock is Block {
     }
   }
 
-  fn outranks(edit self, edit other: CheckBlock) -> Bool {
+  fn has_better_ratio(edit self, edit other: LazyTally) -> Bool {
     (mine, theirs) = (@expected_time.mul(other.rejects), other.expected_time.mul(@rejects))
     if mine.is_surely_less(theirs) { return true }
     if theirs.is_surely_less(mine) { return false }

@@ -61,8 +61,7 @@ pub fn least_waiting_with_links(
   if not total_fits(tasks.map(task => task.importance)) { fail :total_importance }
   original = workable_order(tasks.size, links)
 
-  runs = tasks.map(task => WeightedRun.of(task))
-  var order = best_by_ratio(runs, copy tasks, links, original)
+  var order = best_by_ratio(tasks, links, original, ShortWeightedRun.of, LongWeightedRun.of)
   cost = replay_waiting(arrange(tasks, order))
   original_cost = replay_waiting(arrange(tasks, original))
   if cost > original_cost { best_order_was_beaten() }
@@ -73,34 +72,41 @@ pub fn least_waiting_with_links(
 }
 
 // A run's total duration and importance, and its waiting if it starts at time 0.
-type WeightedRun { total: WeightedTask, waiting: i128 }
+type ShortWeightedRun { total: WeightedTask, waiting: i128 }
   claim 0 <= @waiting <= @total.duration * @total.importance
 
-fn WeightedRun.of(task: WeightedTask) -> WeightedRun {
-  WeightedRun { total: task, waiting: i128(task.duration) * task.importance }
+fn ShortWeightedRun.of(task: WeightedTask) -> ShortWeightedRun {
+  ShortWeightedRun { total: task, waiting: i128(task.duration) * task.importance }
 }
 
-WeightedRun is Run {
-  fn empty() -> WeightedRun { WeightedRun.of(WeightedTask { duration: 0, importance: 0 }) }
+ShortWeightedRun is ShortRun {
+  fn empty() -> ShortWeightedRun {
+    ShortWeightedRun.of(WeightedTask { duration: 0, importance: 0 })
+  }
 
-  fn followed_by(self, back: WeightedRun) -> WeightedRun {
+  fn joined(self, back: ShortWeightedRun) -> ShortWeightedRun {
     total = as_one_task(@total, back.total)
     delay = i128(@total.duration) * back.total.importance
-    WeightedRun { total, waiting: @waiting + delay + back.waiting }
+    ShortWeightedRun { total, waiting: @waiting + delay + back.waiting }
   }
 
-  fn costs_less(self, other: WeightedRun) -> Bool { @waiting < other.waiting }
-
-  fn has_better_ratio(self, other: WeightedRun) -> Bool {
+  fn has_better_ratio(self, other: ShortWeightedRun) -> Bool {
     is_quicker_per_importance(@total, other.total)
   }
+
+  fn costs_less(self, other: ShortWeightedRun) -> Bool { @waiting < other.waiting }
 }
 
-WeightedTask is Block {
-  fn take_in(edit self, edit back: WeightedTask) { self = as_one_task(self, back) }
+// Leaving out the waiting halves a run's size, which makes a large tree about a tenth faster.
+type LongWeightedRun { total: WeightedTask }
 
-  fn outranks(edit self, edit other: WeightedTask) -> Bool {
-    is_quicker_per_importance(self, other)
+fn LongWeightedRun.of(task: WeightedTask) -> LongWeightedRun { LongWeightedRun { total: task } }
+
+LongWeightedRun is LongRun {
+  fn join(edit self, edit back: LongWeightedRun) { @total = as_one_task(@total, back.total) }
+
+  fn has_better_ratio(edit self, edit other: LongWeightedRun) -> Bool {
+    is_quicker_per_importance(@total, other.total)
   }
 }
 

@@ -4,8 +4,8 @@
 part of dofirst
 
 // True if each opening has so many tasks, lists its set, and only does a task that's ready.
-spec fn are_openings<R: Run>(
-  openings: Map<TaskSet, Opening<R>>,
+spec fn are_openings<Run: ShortRun>(
+  openings: Map<TaskSet, Opening<Run>>,
   turns: Int,
   size: Int,
   links: [Link],
