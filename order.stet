@@ -67,10 +67,10 @@ fn arrange<T: Plain>(items: [T], order: [Int]) -> List<T> {
   order.map(index => items[index])
 }
 
-fn total_fits(amounts: [Time]) -> Bool {
-  claim result == (amounts.sum() <= Int.max_value())
+fn total_fits<T: Plain>(items: [T], amount_of: pure fn(T) -> Time) -> Bool {
+  claim result == (items.sum(amount_of) <= Int.max_value())
 
-  amounts.sum(amount => i128(amount)) <= Int.max_value()
+  items.sum(item => i128(amount_of(item))) <= Int.max_value()
 }
 
 // Returns the time at which each task finishes, by its index.

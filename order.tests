@@ -8,6 +8,6 @@ test "finishing times are listed by task, and not by turn" {
 }
 
 test "a total may reach the largest Int, but not pass it" {
-  expect total_fits([Int.max_value() - 1, 1])
-  expect not total_fits([Int.max_value(), 1])
+  expect total_fits([Int.max_value() - 1, 1], amount => amount)
+  expect not total_fits([Int.max_value(), 1], amount => amount)
 }

@@ -52,17 +52,28 @@ pub fn least_lateness(tasks: [DueTask], keep_order_if_no_saving: Bool = false) -
     if succeeds and is_permutation(other, tasks) { result.cost <= worst_lateness(other) }
   }
 
-  durations = tasks.map(task => task.duration)
-  if not total_fits(durations) { fail :total_duration }
+  if not total_fits(tasks, task => task.duration) { fail :total_duration }
 
-  var order = sorted_order(tasks, is_due_sooner)
-  proof jacksons_rule_is_best(arranged(tasks, order), tasks)
+  best = sorted_order(tasks, is_due_sooner)
+  proof jacksons_rule_is_best(arranged(tasks, best), tasks)
+  lateness_plan(tasks, best, listed_order(tasks), keep_order_if_no_saving)
+}
 
-  cost = replay_lateness(arrange(tasks, order))
-  original_cost = replay_lateness(tasks)
-  if keep_order_if_no_saving and cost == original_cost { order = listed_order(tasks) }
+// Works out the plan, with or without links, from the best order and the caller's own.
+fn lateness_plan(
+  tasks: [DueTask],
+  take best: List<Int>,
+  take original: List<Int>,
+  keep_order_if_no_saving: Bool,
+) -> Plan<i128> {
+  proved require is_order(best, tasks.size), is_order(original, tasks.size)
+  proved require tasks.sum(task => task.duration) <= Int.max_value()
 
-  finish_times = finish_times_of(durations, order)
+  proof orders_keep_items(tasks)
+  (cost, original_cost) = (replay_lateness(tasks, best), replay_lateness(tasks, original))
+  order = if keep_order_if_no_saving and cost == original_cost { original } else { best }
+
+  finish_times = finish_times_of(tasks.map(task => task.duration), order)
   late = late_tasks(tasks, order, finish_times)
   proof worst_covers_finish_times(tasks, order, finish_times)
   Plan { order, finish_times, late, cost, original_cost, saving: original_cost - cost }
@@ -70,14 +81,21 @@ pub fn least_lateness(tasks: [DueTask], keep_order_if_no_saving: Bool = false) -
 
 fn is_due_sooner(a: DueTask, b: DueTask) -> Bool { a.deadline < b.deadline }
 
-fn replay_lateness(queue: [DueTask]) -> i128 {
+fn replay_lateness(tasks: [DueTask], order: [Int]) -> i128 {
+  proved require is_order(order, tasks.size)
+
+  spec queue = arranged(tasks, order)
+
   proved require queue.sum(task => task.duration) <= Int.max_value()
   claim result == worst_lateness(queue)
 
   var now: Time = 0, worst: i128 = 0
-  for task in queue {
-    now += task.duration
-    worst = max(worst, i128(now) - task.deadline)
+  for turn, index in order {
+    invariant now == queue[..turn].sum(done => done.duration)
+    invariant worst == worst_lateness(queue[..turn])
+
+    now += tasks[index].duration
+    worst = max(worst, i128(now) - tasks[index].deadline)
   }
 
   worst

@@ -84,21 +84,35 @@ pub fn fewest_missed_deadlines(
     if succeeds and is_permutation(other, tasks) { result.cost <= missed_deadlines(other) }
   }
 
-  durations = tasks.map(task => task.duration)
-  if not total_fits(durations) { fail :total_duration }
+  if not total_fits(tasks, task => task.duration) { fail :total_duration }
 
-  var order = triage(tasks)
-  cost = replay_missed(arrange(tasks, order))
-  original_cost = replay_missed(tasks)
-  if keep_order_if_no_saving and cost == original_cost { order = listed_order(tasks) }
-
-  finish_times = finish_times_of(durations, order)
-  late = late_tasks(tasks, order, finish_times)
+  plan = missed_plan(tasks, triage(tasks), listed_order(tasks), keep_order_if_no_saving)
   proof {
-    late_tasks_are_counted(tasks, order, finish_times, order.size)
-    if is_best_triage(tasks, order) { late_tasks_come_last(tasks, order, finish_times) }
+    if is_best_triage(tasks, plan.order) {
+      late_tasks_come_last(tasks, plan.order, plan.finish_times)
+    }
   }
 
+  plan
+}
+
+// Works out the plan, with or without links, from the best order and the caller's own.
+fn missed_plan(
+  tasks: [DueTask],
+  take best: List<Int>,
+  take original: List<Int>,
+  keep_order_if_no_saving: Bool,
+) -> Plan<i128> {
+  proved require is_order(best, tasks.size), is_order(original, tasks.size)
+  proved require tasks.sum(task => task.duration) <= Int.max_value()
+
+  proof orders_keep_items(tasks)
+  (cost, original_cost) = (replay_missed(tasks, best), replay_missed(tasks, original))
+  order = if keep_order_if_no_saving and cost == original_cost { original } else { best }
+
+  finish_times = finish_times_of(tasks.map(task => task.duration), order)
+  late = late_tasks(tasks, order, finish_times)
+  proof late_tasks_are_counted(tasks, order, finish_times, order.size)
   Plan { order, finish_times, late, cost, original_cost, saving: original_cost - cost }
 }
 
@@ -182,16 +196,21 @@ fn choose_set_aside(tasks: [DueTask], by_deadline: [Int]) -> List<Bool> {
   is_set_aside
 }
 
-fn replay_missed(queue: [DueTask]) -> i128 {
+fn replay_missed(tasks: [DueTask], order: [Int]) -> i128 {
+  proved require is_order(order, tasks.size)
+
+  spec queue = arranged(tasks, order)
+
   proved require queue.sum(task => task.duration) <= Int.max_value()
   claim result == missed_deadlines(queue)
 
   var now: Time = 0, missed = 0
-  for turn, task in queue {
+  for turn, index in order {
     invariant now == queue[..turn].sum(done => done.duration)
+    invariant missed == missed_deadlines(queue[..turn])
 
-    now += task.duration
-    if now > task.deadline { missed += 1 }
+    now += tasks[index].duration
+    if now > tasks[index].deadline { missed += 1 }
   }
 
   missed

@@ -84,50 +84,50 @@ pub fn cheapest_rejection(checks: [Check], keep_order_if_no_saving: Bool = false
     }
   }
 
-  durations = checks.map(check => check.duration)
-  if not total_fits(durations) { fail :total_duration }
+  if not total_fits(checks, check => check.duration) { fail :total_duration }
 
-  order = sorted_order(checks, is_quicker_per_rejection)
+  best = sorted_order(checks, is_quicker_per_rejection)
   proof rejection_rule_is_an_ordering(checks)
   prove every a in checks {
     every b in checks { is_quicker_per_rejection(a, b) == ranks_before(a, b) }
   }
 
   prove is_strict_weak_order(checks, is_quicker_per_rejection)
-  proof rejection_rule_is_best(arranged(checks, order), checks)
-
-  var plan = plan_checks(checks, durations, order, replay_checks(checks))
-  if keep_order_if_no_saving and plan.saving.numerator.is_zero() {
-    proof no_saving_is_a_tie(plan.saving, checks, arranged(checks, plan.order))
-    plan.order = listed_order(checks)
-    plan.finish_times = finish_times_of(durations, plan.order)
-  }
-
-  plan
+  proof rejection_rule_is_best(arranged(checks, best), checks)
+  rejection_plan(checks, best, listed_order(checks), keep_order_if_no_saving)
 }
 
-// Works out the times and costs of the best order.
-fn plan_checks(
+// Works out the plan, with or without links, from the best order and the caller's own.
+fn rejection_plan(
   checks: [Check],
-  durations: [Time],
-  take order: List<Int>,
-  original: Tally,
+  take best: List<Int>,
+  take original: List<Int>,
+  keep_order_if_no_saving: Bool,
 ) -> Plan<Fraction> {
-  proved require is_order(order, checks.size), durations == checks.map(check => check.duration)
-  proved require durations.sum() <= Int.max_value()
+  proved require is_order(best, checks.size), is_order(original, checks.size)
+  proved require checks.sum(check => check.duration) <= Int.max_value()
 
-  best = replay_checks(arrange(checks, order))
-  saved = original.time_spent.checked_sub(best.time_spent) else best_order_was_beaten()
+  proof {
+    orders_keep_items(checks)
+    outcomes_ignore_order(arranged(checks, best), checks)
+    outcomes_ignore_order(arranged(checks, original), checks)
+  }
+
+  time = replay_checks(arrange(checks, best)).time_spent
+  original_time = replay_checks(arrange(checks, original)).time_spent
+  saved = original_time.checked_sub(time) else best_order_was_beaten()
+  order = if keep_order_if_no_saving and saved.is_zero() { original } else { best }
+
   faces = checks.map(check => fraction.Factor(check.rejects.out_of))
   proof outcomes_multiply_faces(checks, faces)
 
-  finish_times = finish_times_of(durations, order)
+  finish_times = finish_times_of(checks.map(check => check.duration), order)
   Plan {
     order,
     finish_times,
     late: [],
-    cost: fraction.in_lowest_terms(best.time_spent, faces),
-    original_cost: fraction.in_lowest_terms(original.time_spent, faces),
+    cost: fraction.in_lowest_terms(time, faces),
+    original_cost: fraction.in_lowest_terms(original_time, faces),
     saving: fraction.in_lowest_terms(saved, faces),
   }
 }

@@ -59,19 +59,32 @@ pub fn least_waiting(tasks: [WeightedTask], keep_order_if_no_saving: Bool = fals
     if succeeds and is_permutation(other, tasks) { result.cost <= waiting(other) }
   }
 
-  durations = tasks.map(task => task.duration)
-  if not total_fits(durations) { fail :total_duration }
-  if not total_fits(tasks.map(task => task.importance)) { fail :total_importance }
+  if not total_fits(tasks, task => task.duration) { fail :total_duration }
+  if not total_fits(tasks, task => task.importance) { fail :total_importance }
 
-  var order = sorted_order(tasks, is_quicker_per_importance)
+  best = sorted_order(tasks, is_quicker_per_importance)
   proof smiths_rule_is_an_ordering(tasks)
-  proof smiths_rule_is_best(arranged(tasks, order), tasks)
+  proof smiths_rule_is_best(arranged(tasks, best), tasks)
+  waiting_plan(tasks, best, listed_order(tasks), keep_order_if_no_saving)
+}
 
-  cost = replay_waiting(arrange(tasks, order))
-  original_cost = replay_waiting(tasks)
-  if keep_order_if_no_saving and cost == original_cost { order = listed_order(tasks) }
+// Works out the plan, with or without links, from the best order and the caller's own.
+fn waiting_plan(
+  tasks: [WeightedTask],
+  take best: List<Int>,
+  take original: List<Int>,
+  keep_order_if_no_saving: Bool,
+) -> Plan<i128> {
+  proved require is_order(best, tasks.size), is_order(original, tasks.size)
+  proved require tasks.sum(task => task.duration) <= Int.max_value()
+  proved require tasks.sum(task => task.importance) <= Int.max_value()
 
-  finish_times = finish_times_of(durations, order)
+  proof orders_keep_items(tasks)
+  (cost, original_cost) = (replay_waiting(tasks, best), replay_waiting(tasks, original))
+  if cost > original_cost { best_order_was_beaten() }
+  order = if keep_order_if_no_saving and cost == original_cost { original } else { best }
+
+  finish_times = finish_times_of(tasks.map(task => task.duration), order)
   Plan { order, finish_times, late: [], cost, original_cost, saving: original_cost - cost }
 }
 
@@ -82,18 +95,22 @@ fn is_quicker_per_importance(a: WeightedTask, b: WeightedTask) -> Bool {
   i128(a.duration) * b.importance < i128(b.duration) * a.importance
 }
 
-fn replay_waiting(queue: [WeightedTask]) -> i128 {
+fn replay_waiting(tasks: [WeightedTask], order: [Int]) -> i128 {
+  proved require is_order(order, tasks.size)
+
+  spec queue = arranged(tasks, order)
+
   proved require queue.sum(task => task.duration) <= Int.max_value()
   proved require queue.sum(task => task.importance) <= Int.max_value()
   claim result == waiting(queue)
 
   var now: Time = 0, total: i128 = 0
-  for turn, task in queue {
+  for turn, index in order {
     invariant now == queue[..turn].sum(done => done.duration) and total == waiting(queue[..turn])
     invariant total <= queue[..turn].sum(done => done.importance) * Int.max_value()
 
-    now += task.duration
-    total += i128(task.importance) * now
+    now += tasks[index].duration
+    total += i128(tasks[index].importance) * now
   }
 
   total

@@ -63,19 +63,11 @@ pub fn least_lateness_with_links(
   proof orders_keep_items(tasks)
   proof unlinked_list_is_workable(tasks)
   if links.is_empty() { return least_lateness(tasks, keep_order_if_no_saving) }
-  durations = tasks.map(task => task.duration)
-  if not total_fits(durations) { fail :total_duration }
+  if not total_fits(tasks, task => task.duration) { fail :total_duration }
   original = workable_order(tasks.size, links)
 
-  var order = by_tightened_deadline(tasks, links, original)
-  cost = replay_lateness(arrange(tasks, order))
-  original_cost = replay_lateness(arrange(tasks, original))
-  if keep_order_if_no_saving and cost == original_cost { order = original }
-
-  finish_times = finish_times_of(durations, order)
-  late = late_tasks(tasks, order, finish_times)
-  proof worst_covers_finish_times(tasks, order, finish_times)
-  Plan { order, finish_times, late, cost, original_cost, saving: original_cost - cost }
+  best = by_tightened_deadline(tasks, links, original)
+  lateness_plan(tasks, best, original, keep_order_if_no_saving)
 }
 
 // The sort is stable, so linked tasks whose deadlines tie stay in their workable order.

@@ -87,21 +87,14 @@ pub fn fewest_missed_deadlines_with_links(
     return fewest_missed_deadlines(tasks, keep_order_if_no_saving)
   }
 
-  durations = tasks.map(task => task.duration)
-  if not total_fits(durations) { fail :total_duration }
+  if not total_fits(tasks, task => task.duration) { fail :total_duration }
   original = workable_order(tasks.size, links)
   if tasks.size > max_linked_deadlines { fail :list_too_long(tasks.size) }
 
-  var order = search_fewest_missed(tasks, links, proof_only(original))
-  cost = replay_missed(arrange(tasks, order))
-  original_cost = replay_missed(arrange(tasks, original))
-  if keep_order_if_no_saving and cost == original_cost { order = original }
-
-  finish_times = finish_times_of(durations, order)
-  late = late_tasks(tasks, order, finish_times)
-  proof late_tasks_overrun(tasks, order, finish_times)
-  proof late_tasks_are_counted(tasks, order, finish_times, order.size)
-  Plan { order, finish_times, late, cost, original_cost, saving: original_cost - cost }
+  best = search_fewest_missed(tasks, links, proof_only(original))
+  plan = missed_plan(tasks, best, original, keep_order_if_no_saving)
+  proof late_tasks_overrun(tasks, plan.order, plan.finish_times)
+  plan
 }
 
 fn search_fewest_missed(

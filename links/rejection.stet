@@ -55,25 +55,11 @@ pub fn cheapest_rejection_with_links(
 
   proof unlinked_list_is_workable(checks)
   if links.is_empty() { return cheapest_rejection(checks, keep_order_if_no_saving) }
-  durations = checks.map(check => check.duration)
-  if not total_fits(durations) { fail :total_duration }
+  if not total_fits(checks, check => check.duration) { fail :total_duration }
   original = workable_order(checks.size, links)
 
-  order = best_by_ratio(checks, links, original, Tally.of, LazyTally.of)
-  proof {
-    orders_keep_items(checks)
-    outcomes_ignore_order(arranged(checks, order), checks)
-    outcomes_ignore_order(arranged(checks, original), checks)
-  }
-
-  var plan = plan_checks(checks, durations, order, replay_checks(arrange(checks, original)))
-  if keep_order_if_no_saving and plan.saving.numerator.is_zero() {
-    proof no_saving_is_a_tie(plan.saving, arranged(checks, original), arranged(checks, plan.order))
-    plan.order = original
-    plan.finish_times = finish_times_of(durations, plan.order)
-  }
-
-  plan
+  best = best_by_ratio(checks, links, original, Tally.of, LazyTally.of)
+  rejection_plan(checks, best, original, keep_order_if_no_saving)
 }
 
 fn Tally.of(check: Check) -> Tally { replay_checks([check]) }

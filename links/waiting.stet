@@ -53,22 +53,14 @@ pub fn least_waiting_with_links(
   // An empty list of links changes nothing.
   claim if succeeds and links.is_empty() { result == least_waiting(tasks, keep_order_if_no_saving) }
 
-  proof orders_keep_items(tasks)
   proof unlinked_list_is_workable(tasks)
   if links.is_empty() { return least_waiting(tasks, keep_order_if_no_saving) }
-  durations = tasks.map(task => task.duration)
-  if not total_fits(durations) { fail :total_duration }
-  if not total_fits(tasks.map(task => task.importance)) { fail :total_importance }
+  if not total_fits(tasks, task => task.duration) { fail :total_duration }
+  if not total_fits(tasks, task => task.importance) { fail :total_importance }
   original = workable_order(tasks.size, links)
 
-  var order = best_by_ratio(tasks, links, original, ShortWeightedRun.of, LongWeightedRun.of)
-  cost = replay_waiting(arrange(tasks, order))
-  original_cost = replay_waiting(arrange(tasks, original))
-  if cost > original_cost { best_order_was_beaten() }
-  if keep_order_if_no_saving and cost == original_cost { order = original }
-
-  finish_times = finish_times_of(durations, order)
-  Plan { order, finish_times, late: [], cost, original_cost, saving: original_cost - cost }
+  best = best_by_ratio(tasks, links, original, ShortWeightedRun.of, LongWeightedRun.of)
+  waiting_plan(tasks, best, original, keep_order_if_no_saving)
 }
 
 // A run's total duration and importance, and its waiting if it starts at time 0.

@@ -125,9 +125,3 @@ proof fn rejection_rule_is_an_ordering(checks: [Check]) {
     ranks_are_consistent(a, b, c)
   }
 }
-
-proof fn no_saving_is_a_tie(saving: Fraction, original: [Check], best: [Check]) {
-  require saving.equals(time_spent(original) - time_spent(best), outcomes(original))
-  require saving.equals(0, 1)
-  claim time_spent(original) == time_spent(best)
-}
