@@ -9,10 +9,10 @@ part order, deadlines, goals/waiting, goals/lateness, goals/missed, goals/reject
 part links/links, links/circle, links/sets, links/lateness, links/missed, links/groups
 part links/leaders, links/ratios, links/runs, links/group_search, links/trees, links/merge_sort
 part links/waiting, links/rejection
-part proofs/order, proofs/exchange, proofs/waiting, proofs/lateness, proofs/selections
-part proofs/missed, proofs/ties, proofs/rejection, proofs/links, proofs/linked_lateness
-part proofs/sets, proofs/linked_missed, proofs/groups, proofs/leaders, proofs/ratios
-part proofs/group_search
+part proofs/order, proofs/deadlines, proofs/exchange, proofs/waiting, proofs/lateness
+part proofs/selections, proofs/missed, proofs/ties, proofs/rejection, proofs/links
+part proofs/linked_lateness, proofs/sets, proofs/linked_missed, proofs/groups, proofs/leaders
+part proofs/ratios, proofs/group_search
 
 import big { Nat }
 import ./bounds { Bounds }

@@ -35,13 +35,6 @@ proof fn sorting_keeps_links(tasks: [DueTask], links: [Link], workable: [Int], t
   arranging_keeps_items(workable, turns)
 }
 
-// How far past its deadline the task at this turn finishes.
-spec fn overrun(queue: [DueTask], turn: Int) -> Int {
-  require 0 <= turn < queue.size
-
-  total_duration(queue[..=turn]) - queue[turn].deadline
-}
-
 proof fn worst_is_within(queue: [DueTask], bound: Int) {
   require bound >= 0, every turn in 0..queue.size { overrun(queue, turn) <= bound }
   decreases queue.size

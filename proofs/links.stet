@@ -99,32 +99,6 @@ proof fn ready_tasks_keep_links(order: [Int], size: Int, links: [Link]) {
   distinct_indexes_fill_up(order, size)
 }
 
-proof fn distinct_indexes_fill_up(order: [Int], size: Int) {
-  require size >= 0, are_indexes(order, size), has_no_repeats(order)
-  claim order.size <= size
-  claim if order.size == size { is_order(order, size) }
-
-  pigeonhole_in_range(order, index => index, 0, size)
-  if order.size == size { each_once_is_an_order(order, size) }
-}
-
-proof fn each_once_is_an_order(order: [Int], size: Int) {
-  require size >= 0, are_indexes(order, size)
-  claim is_order(order, size) == every index in 0..size { order.count_of(index) == 1 }
-
-  all = range_list(0, size)
-  prove every index in 0..size { all.count_of(index) == 1 }
-}
-
-proof fn short_list_misses_an_index(done: [Int], size: Int) {
-  require done.size < size
-  claim any index in 0..size { not done.has(index) }
-
-  if every index in 0..size { done.has(index) } {
-    pigeonhole(range_list(0, size), index => index, done)
-  }
-}
-
 // True if each blocker is linked to its task, and has a blocker of its own.
 spec fn are_blockers(blockers: [Int?], links: [Link]) -> Bool {
   every index in 0..blockers.size {
@@ -133,19 +107,6 @@ spec fn are_blockers(blockers: [Int?], links: [Link]) -> Bool {
         and blockers[blocker] is not none
         and is_linked(blocker, index, links)
     }
-  }
-}
-
-proof fn order_has_every_index(order: [Int], size: Int) {
-  require is_order(order, size)
-  claim every index in 0..size { order.has(index) }
-}
-
-proof fn orders_keep_items<T: Exact>(items: [T]) {
-  claim every order: List<Int> {
-    if is_order(order, items.size) { is_permutation(arranged(items, order), items) }
-  } by {
-    arranging_keeps_items(items, order)
   }
 }
 

@@ -6,16 +6,6 @@ spec fn unflagged(indexes: [Int], flags: [Bool]) -> [Int] {
   indexes.filter(index => flags.get(index) != true)
 }
 
-spec fn are_indexes(indexes: [Int], size: Int) -> Bool {
-  every index in indexes { 0 <= index < size }
-}
-
-spec fn has_no_repeats(indexes: [Int]) -> Bool {
-  every later in 0..indexes.size {
-    every earlier in 0..later { indexes[earlier] != indexes[later] }
-  }
-}
-
 // True if the kept tasks are all on time, and no selection from those seen does better.
 spec fn is_best_so_far(tasks: [DueTask], kept: [Int], seen: [Int]) -> Bool {
   opaque
@@ -110,11 +100,6 @@ proof fn line_after_push(
 
   prove (before + [pushed]).map(each => each.index)
     == before.map(each => each.index) + [pushed.index]
-}
-
-// Where an index is in a list, or the list's size if it isn't there.
-spec fn place_of(index: Int, indexes: [Int]) -> Int {
-  indexes.find_where(each => each == index) else indexes.size
 }
 
 proof fn line_after_pop(

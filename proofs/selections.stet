@@ -7,8 +7,6 @@
 
 part of dofirst
 
-spec fn total_duration(queue: [DueTask]) -> Int { queue.sum(task => task.duration) }
-
 spec fn is_selection(chosen: [DueTask], tasks: [DueTask]) -> Bool {
   missed_deadlines(chosen) == 0
     and every task in chosen { chosen.count_of(task) <= tasks.count_of(task) }
