@@ -36,7 +36,8 @@ pub data Plan<Cost: Owned> {
   // It's empty for a goal that has no deadlines.
   late: List<Int>,
   cost: Cost,
-  // What the tasks cost in the order that they were given.
+  // What the caller's order costs. If it breaks a link, it's first made workable: again and again,
+  // the first listed task that's waiting for nothing is done.
   original_cost: Cost,
   // `original_cost` less `cost`, which is never negative.
   saving: Cost,

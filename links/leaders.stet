@@ -1,8 +1,11 @@
 // Tells a tree from a tangled group, without working out every link that's implied.
 //
-// A task's leader is the last, in some workable order, of those that it has links from. No other
-// link can imply that one. So a group is a tree just if each of its other links comes from a task
-// that's reached by going from leader to leader.
+// A task's leaders are those that it has links from, leaving out the links that are implied. In a
+// tree, no task has two leaders.
+//
+// A task's parent is the last, in some workable order, of those that it has links from. No other
+// link can imply that one, so a parent is always a leader. So a group is a tree just if each of its
+// other links comes from a task that's reached by going from parent to parent.
 
 part of dofirst
 
@@ -33,8 +36,8 @@ pub spec fn has_two_leaders(index: Int, links: [Link]) -> Bool {
   }
 }
 
-// By each task's index, its turn in a workable order, and its leader if it waits for anything.
-data Forest { turns: List<Size>, leaders: List<Int?> }
+// By each task's index, its turn in a workable order, and its parent if it waits for anything.
+data Forest { turns: List<Size>, parents: List<Int?> }
 
 fn Forest.of(links: [Link], workable: [Int]) -> Forest {
   proved require is_workable(workable, workable.size, links)
@@ -50,15 +53,15 @@ fn Forest.of(links: [Link], workable: [Int]) -> Forest {
 
   proof turns_rise(turns, workable, links)
 
-  var leaders = List<Int?>.filled(workable.size, none)
+  var parents = List<Int?>.filled(workable.size, none)
   for at, link in links {
-    invariant is_forest_of(Forest { turns, leaders }, links[..at])
+    invariant is_forest_of(Forest { turns, parents }, links[..at])
 
-    if leaders[link.second] is some(rival) and turns[rival] > turns[link.first] { continue }
-    leaders[link.second] = link.first
+    if parents[link.second] is some(rival) and turns[rival] > turns[link.first] { continue }
+    parents[link.second] = link.first
   }
 
-  Forest { turns, leaders }
+  Forest { turns, parents }
 }
 
 // Flags at least one task of each tangled group, and none of a tree.
@@ -77,27 +80,27 @@ fn flag_tangles(links: [Link], workable: [Int]) -> List<Bool> {
   flags
 }
 
-// Returns a task above each one that has a leader. Where two shortcuts in a row are equally long,
+// Returns a task above each one that has a parent. Where two shortcuts in a row are equally long,
 // the next one spans them both, so that any climb takes logarithmic time (Myers, 1983).
 fn Forest.shortcuts(self, workable: [Int]) -> List<Int> {
   proved require is_forest(self), are_indexes(workable, @turns.size)
   claim are_shortcuts(result, self)
 
-  var shortcuts = List.filled_by(@turns.size, index => @leaders[index] else index)
+  var shortcuts = List.filled_by(@turns.size, index => @parents[index] else index)
   var depths = List.filled(@turns.size, 0)
   for index in workable {
     invariant are_shortcuts(shortcuts, self)
 
-    leader = @leaders[index] else continue
-    (near, far) = (shortcuts[leader], shortcuts[shortcuts[leader]])
-    depths[index] = depths[leader] + 1
-    if depths[leader] - depths[near] == depths[near] - depths[far] { shortcuts[index] = far }
+    parent = @parents[index] else continue
+    (near, far) = (shortcuts[parent], shortcuts[shortcuts[parent]])
+    depths[index] = depths[parent] + 1
+    if depths[parent] - depths[near] == depths[near] - depths[far] { shortcuts[index] = far }
   }
 
   shortcuts
 }
 
-// True if going from leader to leader gets from `start` to `goal`.
+// True if going from parent to parent gets from `start` to `goal`.
 fn Forest.climbs_to(self, goal: Int, start: Int, shortcuts: [Int]) -> Bool {
   proved require is_forest(self), are_shortcuts(shortcuts, self)
   proved require 0 <= goal < @turns.size, 0 <= start < @turns.size
@@ -109,8 +112,8 @@ fn Forest.climbs_to(self, goal: Int, start: Int, shortcuts: [Int]) -> Bool {
       and is_above(goal, index, self) == is_above(goal, start, self)
     decreases @turns[index]
 
-    leader = @leaders[index] else return false
-    index = if @turns[shortcuts[index]] >= @turns[goal] { shortcuts[index] } else { leader }
+    parent = @parents[index] else return false
+    index = if @turns[shortcuts[index]] >= @turns[goal] { shortcuts[index] } else { parent }
   }
 
   index == goal

@@ -47,7 +47,7 @@ fn best_by_ratio<Task: Plain, Short: ShortRun, Long: LongRun>(
     panic("a chain keeps its group's links")
   }
 
-  ranks = rank_trees(tasks.map(long_run), Forest.of(chained, workable).leaders, workable)
+  ranks = rank_trees(tasks.map(long_run), Forest.of(chained, workable).parents, workable)
   order = lowest_ready_first(ranks, chained)
   proof ready_tasks_run_to_the_end(order, workable, tasks.size, chained)
   order

@@ -3,14 +3,17 @@
 
 part of dofirst
 
-// The index of a task in a list that's short enough to search.
-type Place = Int where 0 <= it < max_linked_deadlines
+// Both searches use these sets: that of a list with deadlines, and that of a tangled group.
+const max_set_size = max(max_linked_deadlines, max_tangled_group)
+
+// The index of a task in a list or a group that's small enough to search.
+type Place = Int where 0 <= it < max_set_size
 
 // It has a bit for each task, so a set is numbered higher than any of its subsets.
-type TaskSet = Int where 0 <= it < 1 << max_linked_deadlines
+type TaskSet = Int where 0 <= it < 1 << max_set_size
 
 fn whole_set(size: Size) -> TaskSet {
-  require size <= max_linked_deadlines
+  require size <= max_set_size
   claim every task: Place { has_task(result, task) == (task < size) }
 
   (1 << size) - 1
@@ -41,13 +44,13 @@ fn without_task(set: TaskSet, task: Place) -> TaskSet {
 }
 
 fn overlap(a: TaskSet, b: TaskSet) -> Bool {
-  claim result == any task in 0..max_linked_deadlines { has_task(a, task) and has_task(b, task) }
+  claim result == any task in 0..max_set_size { has_task(a, task) and has_task(b, task) }
 
   a & b != 0
 }
 
 fn is_subset(part: TaskSet, whole: TaskSet) -> Bool {
-  claim result == every task in 0..max_linked_deadlines {
+  claim result == every task in 0..max_set_size {
     if has_task(part, task) { has_task(whole, task) }
   }
 
@@ -56,7 +59,7 @@ fn is_subset(part: TaskSet, whole: TaskSet) -> Bool {
 
 // Returns the set that waits directly for each task.
 fn follower_sets(size: Size, links: [Link]) -> List<TaskSet> {
-  proved require size <= max_linked_deadlines, are_known(links, size)
+  proved require size <= max_set_size, are_known(links, size)
   claim result.size == size and are_follower_sets(result, links)
 
   var followers = List<TaskSet>.filled(size, 0)
@@ -83,9 +86,7 @@ fn can_start(task: Place, done: TaskSet, awaited: [TaskSet]) -> Bool {
 
 // Returns the order of all the tasks, given each set's last task.
 fn unwind(size: Size, lasts: [Place?]) -> List<Int> {
-  proved require size <= max_linked_deadlines,
-    lasts.size == whole_set(size) + 1,
-    are_lasts(lasts, size)
+  proved require size <= max_set_size, lasts.size == whole_set(size) + 1, are_lasts(lasts, size)
   claim result == unwound(whole_set(size), lasts) and are_indexes(result, size)
 
   var order = List<Int>(), set = whole_set(size)

@@ -9,10 +9,10 @@ part of dofirst
 // From the leaves up, each task's run is joined by the best run below it, for as long as that has a
 // better ratio. A head is ranked when its run joins another, or else at the end. So a run's other
 // tasks all rank below its head, and nothing interrupts it once it has begun.
-fn rank_trees<Run: LongRun>(take runs: List<Run>, leaders: [Int?], workable: [Int]) -> List<Int> {
-  proved require leaders.size == workable.size == runs.size, are_indexes(workable, runs.size)
-  proved require every each in leaders {
-    if each is some(leader) { 0 <= leader < runs.size }
+fn rank_trees<Run: LongRun>(take runs: List<Run>, parents: [Int?], workable: [Int]) -> List<Int> {
+  proved require parents.size == workable.size == runs.size, are_indexes(workable, runs.size)
+  proved require every each in parents {
+    if each is some(parent) { 0 <= parent < runs.size }
   }
 
   claim result.size == runs.size
@@ -21,14 +21,14 @@ fn rank_trees<Run: LongRun>(take runs: List<Run>, leaders: [Int?], workable: [In
   var below = List.filled_by(runs.size, _ => Heap<Int>()), finished = List<Int>()
   var ranks = List.filled(runs.size, 0), ranked = 0
   for turn, head in reverse workable {
-    invariant are_indexes(finished, leaders.size)
-      and every heap in below { are_indexes(heap.items(), leaders.size) }
-    invariant ranked + finished.size + below.sum(heap => heap.size) == leaders.size - turn
+    invariant are_indexes(finished, parents.size)
+      and every heap in below { are_indexes(heap.items(), parents.size) }
+    invariant ranked + finished.size + below.sum(heap => heap.size) == parents.size - turn
 
     var heads = replace(edit below[head], Heap())
     ranked = grow_run(head, edit heads, edit runs, edit ranks, ranked)
-    if leaders[head] is some(leader) {
-      merge_heads(edit below[leader], heads, edit runs)
+    if parents[head] is some(parent) {
+      merge_heads(edit below[parent], heads, edit runs)
     } else {
       finished.append(heads.into_list())
     }

@@ -22,7 +22,7 @@ spec fn opens(order: [Int], set: TaskSet, size: Int, links: [Link]) -> Bool {
 }
 
 spec fn are_awaited_sets(awaited: [TaskSet], links: [Link]) -> Bool {
-  awaited.size <= max_linked_deadlines and every second in 0..awaited.size {
+  awaited.size <= max_set_size and every second in 0..awaited.size {
     every first: Place {
       has_task(awaited[second], first) == is_linked(first, second, links)
     }

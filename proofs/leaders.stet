@@ -1,36 +1,36 @@
-// Why going from leader to leader tells a tree from a tangled group.
+// Why going from parent to parent tells a tree from a tangled group.
 
 part of dofirst
 
-// True if each leader is a task with an earlier turn.
+// True if each parent is a task with an earlier turn.
 spec fn is_forest(forest: Forest) -> Bool {
-  forest.leaders.size == forest.turns.size and every index in 0..forest.turns.size {
-    if forest.leaders[index] is some(leader) {
-      0 <= leader < forest.turns.size and forest.turns[leader] < forest.turns[index]
+  forest.parents.size == forest.turns.size and every index in 0..forest.turns.size {
+    if forest.parents[index] is some(parent) {
+      0 <= parent < forest.turns.size and forest.turns[parent] < forest.turns[index]
     }
   }
 }
 
-// True if the turns keep the links, and each task's leader is the last that it has a link from.
+// True if the turns keep the links, and each task's parent is the last that it has a link from.
 spec fn is_forest_of(forest: Forest, links: [Link]) -> Bool {
   is_forest(forest)
     and are_known(links, forest.turns.size)
     and (every link in links {
-      forest.leaders[link.second] is some(leader)
-        and forest.turns[link.first] <= forest.turns[leader]
+      forest.parents[link.second] is some(parent)
+        and forest.turns[link.first] <= forest.turns[parent]
     })
     and every index in 0..forest.turns.size {
-      if forest.leaders[index] is some(leader) { is_linked(leader, index, links) }
+      if forest.parents[index] is some(parent) { is_linked(parent, index, links) }
     }
 }
 
-// True if `upper` is `lower`, or is its leader, or its leader's leader, and so on.
+// True if `upper` is `lower`, or is its parent, or its parent's parent, and so on.
 spec fn is_above(upper: Int, lower: Int, forest: Forest) -> Bool {
   require is_forest(forest), 0 <= upper < forest.turns.size, 0 <= lower < forest.turns.size
   decreases forest.turns[lower]
 
   if forest.turns[lower] <= forest.turns[upper] { return upper == lower }
-  forest.leaders[lower] is some(leader) and is_above(upper, leader, forest)
+  forest.parents[lower] is some(parent) and is_above(upper, parent, forest)
 }
 
 // True if each shortcut leads upward, and a climb that it doesn't overshoot ends the same way.
@@ -39,7 +39,7 @@ spec fn are_shortcuts(shortcuts: [Int], forest: Forest) -> Bool {
 
   shortcuts.size == forest.turns.size and every index, landing in shortcuts {
     0 <= landing < shortcuts.size
-      and (if forest.leaders[index] is none {
+      and (if forest.parents[index] is none {
         landing == index
       } else {
         forest.turns[landing] < forest.turns[index]
@@ -99,7 +99,7 @@ proof fn failed_climbs_are_tangles(flags: [Bool], forest: Forest, links: [Link])
 
   prove every link in links {
     if is_above(link.first, link.second, forest) {
-      forest.leaders[link.second] == link.first or is_implied(link.first, link.second, links)
+      forest.parents[link.second] == link.first or is_implied(link.first, link.second, links)
     } else {
       is_in_tangle(link.second, links)
     }
@@ -124,10 +124,10 @@ proof fn climb_follows_links(upper: Int, lower: Int, most: Int, forest: Forest, 
     0 <= lower < forest.turns.size
   require is_above(upper, lower, forest), upper != lower, most >= forest.turns[lower]
   decreases forest.turns[lower]
-  claim forest.leaders[lower] == upper or leads_through(upper, lower, links, most)
+  claim forest.parents[lower] == upper or leads_through(upper, lower, links, most)
 
-  if forest.leaders[lower] is some(leader) and leader != upper {
-    climb_follows_links(upper, leader, most - 1, forest, links)
+  if forest.parents[lower] is some(parent) and parent != upper {
+    climb_follows_links(upper, parent, most - 1, forest, links)
   }
 }
 
@@ -137,13 +137,13 @@ proof fn climbs_join(upper: Int, middle: Int, lower: Int, forest: Forest) {
   decreases forest.turns[lower]
   claim is_above(upper, lower, forest)
 
-  if middle != lower and forest.leaders[lower] is some(leader) {
-    climbs_join(upper, middle, leader, forest)
+  if middle != lower and forest.parents[lower] is some(parent) {
+    climbs_join(upper, middle, parent, forest)
   }
 }
 
-// So the link from a task's leader is never implied.
-proof fn detour_starts_before_leader(
+// So the link from a task's parent is never implied.
+proof fn detour_starts_before_parent(
   first: Int,
   second: Int,
   most: Int,
@@ -153,18 +153,18 @@ proof fn detour_starts_before_leader(
   require is_forest_of(forest, links), leads_through(first, second, links, most)
   decreases most
   claim 0 <= first < forest.turns.size and 0 <= second < forest.turns.size
-  claim forest.leaders[second] is some(leader) and forest.turns[first] < forest.turns[leader]
+  claim forest.parents[second] is some(parent) and forest.turns[first] < forest.turns[parent]
 
   prove every last in links {
     if leads_through(first, last.first, links, most - 1) {
       0 <= first < forest.turns.size and forest.turns[first] < forest.turns[last.first]
     }
   } by {
-    detour_starts_before_leader(first, last.first, most - 1, forest, links)
+    detour_starts_before_parent(first, last.first, most - 1, forest, links)
   }
 }
 
-// A link that isn't from the leader is implied, so it splits into two shorter ways, which both
+// A link that isn't from the parent is implied, so it splits into two shorter ways, which both
 // climb.
 proof fn links_in_a_tree_climb(
   first: Int,
@@ -179,14 +179,14 @@ proof fn links_in_a_tree_climb(
   decreases forest.turns[second] - forest.turns[first]
   claim is_above(first, second, forest)
 
-  if forest.leaders[second] is some(leader) and leader != first {
-    prove every most: Int { not leads_through(leader, second, links, most) } by {
-      if leads_through(leader, second, links, most) {
-        detour_starts_before_leader(leader, second, most, forest, links)
+  if forest.parents[second] is some(parent) and parent != first {
+    prove every most: Int { not leads_through(parent, second, links, most) } by {
+      if leads_through(parent, second, links, most) {
+        detour_starts_before_parent(parent, second, most, forest, links)
       }
     }
 
-    // The leader's link isn't implied, so any other has to be, or the task would have two leaders.
+    // The parent's link isn't implied, so any other has to be, or the task would have two leaders.
     prove is_implied(first, second, links)
   }
 
@@ -199,7 +199,7 @@ proof fn links_in_a_tree_climb(
           or leads_through(first, link.first, links, most - 1))
     }) is some(last) {
       if not is_linked(first, last.first, links) {
-        detour_starts_before_leader(first, last.first, most - 1, forest, links)
+        detour_starts_before_parent(first, last.first, most - 1, forest, links)
       }
 
       links_in_a_tree_climb(first, last.first, members, forest, links)

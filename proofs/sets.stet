@@ -4,16 +4,16 @@ part of dofirst
 
 spec fn has_task(set: TaskSet, task: Int) -> Bool {
   opaque
-  0 <= task < max_linked_deadlines and set & (1 << task) != 0
+  0 <= task < max_set_size and set & (1 << task) != 0
 }
 
 proof fn set_has_a_task(set: TaskSet, size: Size) {
-  require size <= max_linked_deadlines, 0 < set <= whole_set(size)
+  require size <= max_set_size, 0 < set <= whole_set(size)
   claim any task in 0..size { has_task(set, task) }
 }
 
 spec fn are_follower_sets(followers: [TaskSet], links: [Link]) -> Bool {
-  followers.size <= max_linked_deadlines and every first in 0..followers.size {
+  followers.size <= max_set_size and every first in 0..followers.size {
     every second: Place {
       has_task(followers[first], second) == is_linked(first, second, links)
     }
@@ -22,7 +22,7 @@ spec fn are_follower_sets(followers: [TaskSet], links: [Link]) -> Bool {
 
 // True if the order has each of the set's tasks once, and no others.
 spec fn lists_set(order: [Int], set: TaskSet, size: Int) -> Bool {
-  size <= max_linked_deadlines
+  size <= max_set_size
     and are_indexes(order, size)
     and every task: Place { order.count_of(task) == Int(has_task(set, task)) }
 }

@@ -1,4 +1,4 @@
-// Why `fewest_missed_deadlines` breaks ties as NOTES.md says.
+// Why `fewest_missed_deadlines` breaks ties as README.md says.
 
 part of dofirst
 

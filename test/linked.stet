@@ -19,7 +19,7 @@ type Pattern = shuffled | rising | falling | falling_twice | all_equal
 
 data Mismatch { what: Text }
 
-fn leaders_in(shape: Shape, index: Int) -> List<Int> {
+fn awaited_in(shape: Shape, index: Int) -> List<Int> {
   match shape {
     :chain => [index - 1]
     :implied_chain => [index - 1, max(index - 2, 0), index / 2, 0]
@@ -39,7 +39,7 @@ fn leaders_in(shape: Shape, index: Int) -> List<Int> {
 fn links_in(shape: Shape, count: Size) -> List<Link> {
   var links = List<Link>()
   for second in 1..count {
-    for first in leaders_in(shape, second) { links.push(Link { first, second }) }
+    for first in awaited_in(shape, second) { links.push(Link { first, second }) }
   }
 
   links

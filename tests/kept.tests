@@ -97,7 +97,7 @@ test "a goal can still be passed as a function of just its tasks" {
   expect order_by(dofirst.least_lateness) == [1, 0]
 }
 
-// The ticket's plan for when nothing is saved: my order, replayed, at the usual plan's costs.
+// The plan that's expected if nothing is saved: my order, replayed, at the usual plan's costs.
 // `deadlines` is empty for a goal that has none.
 fn replayed<Cost: Owned + Copy>(
   usual: Plan<Cost>,

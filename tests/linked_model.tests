@@ -1,4 +1,4 @@
-// What the tests of links share. It's written from the ticket, and calls nothing in the package.
+// What the tests of links share. It follows README.md's rules, and calls nothing in the package.
 
 import dofirst { LargeGroup, Link }
 import random
