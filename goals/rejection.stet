@@ -93,6 +93,7 @@ pub fn cheapest_rejection(checks: [Check], keep_order_if_no_saving: Bool = false
   }
 
   prove is_strict_weak_order(checks, is_quicker_per_rejection)
+  prove follows_rule(best, checks, ranks_before)
   proof rejection_rule_is_best(arranged(checks, best), checks)
   rejection_plan(checks, best, listed_order(checks), keep_order_if_no_saving)
 }
@@ -113,23 +114,20 @@ fn rejection_plan(
     outcomes_ignore_order(arranged(checks, original), checks)
   }
 
-  time = replay_checks(arrange(checks, best)).time_spent
-  original_time = replay_checks(arrange(checks, original)).time_spent
-  saved = original_time.checked_sub(time) else best_order_was_beaten()
-  order = if keep_order_if_no_saving and saved.is_zero() { original } else { best }
-
   faces = checks.map(check => fraction.Factor(check.rejects.out_of))
   proof outcomes_multiply_faces(checks, faces)
 
+  best_time = replay_checks(arrange(checks, best)).time_spent
+  original_time = replay_checks(arrange(checks, original)).time_spent
+  saved = original_time.checked_sub(best_time) else best_order_was_beaten()
+  cost = fraction.in_lowest_terms(best_time, faces)
+  original_cost = fraction.in_lowest_terms(original_time, faces)
+  saving = fraction.in_lowest_terms(saved, faces)
+  proof no_saving_is_a_tie(saving, saved.value(), outcomes(checks))
+  order = if keep_order_if_no_saving and saved.is_zero() { original } else { best }
+
   finish_times = finish_times_of(checks.map(check => check.duration), order)
-  Plan {
-    order,
-    finish_times,
-    late: [],
-    cost: fraction.in_lowest_terms(time, faces),
-    original_cost: fraction.in_lowest_terms(original_time, faces),
-    saving: fraction.in_lowest_terms(saved, faces),
-  }
+  Plan { order, finish_times, late: [], cost, original_cost, saving }
 }
 
 // The ratios are compared by cross-multiplying, which is exact. A check that takes no time goes

@@ -125,3 +125,8 @@ proof fn rejection_rule_is_an_ordering(checks: [Check]) {
     ranks_are_consistent(a, b, c)
   }
 }
+
+proof fn no_saving_is_a_tie(saving: Fraction, time_saved: Int, outcome_count: Int) {
+  require saving.equals(time_saved, outcome_count)
+  claim saving.equals(0, 1) == (time_saved == 0)
+}
