@@ -1,5 +1,6 @@
 import random
-import /tests/linked_model { links_of }
+import /tests/builders { links_of }
+import /tests/linked_model
 
 test "an order is made workable by taking the first listed task that's ready" {
   expect workable_order(4, links_of([(1, 0), (2, 0), (1, 0)])) == [1, 2, 0, 3]

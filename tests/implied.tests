@@ -2,7 +2,8 @@
 
 import dofirst { Chance, Check, DueTask, LargeGroup, Link, WeightedTask }
 import random
-import ./linked_model { links_of }
+import ./builders { links_of }
+import ./linked_model
 
 fn unit_tasks(count: Size) -> List<WeightedTask> {
   List.filled(count, WeightedTask { duration: 1 })

@@ -1,24 +1,13 @@
 // Asking to keep my order when nothing is saved.
 
-import dofirst { Chance, Check, DueTask, Plan, Time, WeightedTask }
+import dofirst { DueTask, Plan, Time, WeightedTask }
 import random
-import ./linked_model { links_of }
+import ./builders { check, due, links_of, weighted }
+import ./linked_model
 import ./model { Deadline, Small }
 
-fn due(pairs: [(Int, Int)]) -> List<DueTask> {
-  pairs.map(((duration, deadline)) => DueTask { duration, deadline })
-}
-
-fn weighted(pairs: [(Int, Int)]) -> List<WeightedTask> {
-  pairs.map(((duration, importance)) => WeightedTask { duration, importance })
-}
-
-fn check(duration: Time, times: Int, out_of: Int) -> Check {
-  Check { duration, rejects: Chance { times, out_of } }
-}
-
 test "a list that meets every deadline is kept, but only if I ask" {
-  tasks = due([(10, 100), (5, 30), (20, 60)])
+  tasks = [due(10, 100), due(5, 30), due(20, 60)]
   plan = dofirst.fewest_missed_deadlines(tasks, keep_order_if_no_saving: true)
   expect plan.order == [0, 1, 2] and plan.finish_times == [10, 15, 35] and plan.late == []
   expect plan.cost == 0 and plan.original_cost == 0 and plan.saving == 0
@@ -26,13 +15,13 @@ test "a list that meets every deadline is kept, but only if I ask" {
 }
 
 test "a late task stays first" {
-  plan = dofirst.fewest_missed_deadlines(due([(5, 2), (1, 9)]), keep_order_if_no_saving: true)
+  plan = dofirst.fewest_missed_deadlines([due(5, 2), due(1, 9)], keep_order_if_no_saving: true)
   expect plan.order == [0, 1] and plan.finish_times == [5, 6] and plan.late == [0]
   expect plan.cost == 1 and plan.original_cost == 1 and plan.saving == 0
 }
 
 test "no task is made late for nothing" {
-  tasks = due([(1, 3), (3, 2), (6, 4)])
+  tasks = [due(1, 3), due(3, 2), due(6, 4)]
   plan = dofirst.least_lateness(tasks, keep_order_if_no_saving: true)
   expect plan.order == [0, 1, 2] and plan.finish_times == [1, 4, 10] and plan.late == [1, 2]
   expect plan.cost == 6 and plan.original_cost == 6 and plan.saving == 0
@@ -42,7 +31,10 @@ test "no task is made late for nothing" {
 }
 
 test "a task that takes no time stays where it is" {
-  plan = dofirst.least_waiting(weighted([(2, 1), (0, 0), (4, 1)]), keep_order_if_no_saving: true)
+  plan = dofirst.least_waiting(
+    [weighted(2, 1), weighted(0, 0), weighted(4, 1)],
+    keep_order_if_no_saving: true,
+  )
   expect plan.order == [0, 1, 2] and plan.finish_times == [2, 2, 6]
   expect plan.cost == 8 and plan.original_cost == 8 and plan.saving == 0
 }
@@ -81,16 +73,15 @@ test "an empty list gives an empty plan" {
 
 test "a total that's too large is refused, though nothing could be saved" {
   most = Int.max_value()
-  (long, vital) = ([(most, 0), (most, 0)], [(0, most), (0, most)])
-  expect dofirst.least_waiting(weighted(long), true) fails :total_duration
-  expect dofirst.least_waiting(weighted(vital), true) fails :total_importance
-  expect dofirst.least_lateness(due(long), true) fails :total_duration
-  expect dofirst.fewest_missed_deadlines(due(long), true) fails :total_duration
+  expect dofirst.least_waiting(List.filled(2, weighted(most, 0)), true) fails :total_duration
+  expect dofirst.least_waiting(List.filled(2, weighted(0, most)), true) fails :total_importance
+  expect dofirst.least_lateness(List.filled(2, due(most, 0)), true) fails :total_duration
+  expect dofirst.fewest_missed_deadlines(List.filled(2, due(most, 0)), true) fails :total_duration
   expect dofirst.cheapest_rejection(List.filled(2, check(most, 1, 1)), true) fails :total_duration
 }
 
 fn order_by(goal: fn([DueTask]) -> Plan<i128> fails dofirst.TooLarge) -> List<Int> {
-  goal(due([(1, 9), (1, 8)])).order
+  goal([due(1, 9), due(1, 8)]).order
 }
 
 test "a goal can still be passed as a function of just its tasks" {
@@ -146,17 +137,17 @@ test "I get my order if nothing is saved, and otherwise the usual plan" (
 
 test "a list that keeps its links is kept, until there's something to save" {
   links = links_of([(1, 2)])
-  easy = dofirst.least_lateness_with_links(due([(3, 50), (4, 20), (2, 10)]), links, true)
+  easy = dofirst.least_lateness_with_links([due(3, 50), due(4, 20), due(2, 10)], links, true)
   expect easy.order == [0, 1, 2] and easy.finish_times == [3, 7, 9] and easy.late == []
   expect easy.cost == 0 and easy.original_cost == 0 and easy.saving == 0
 
-  tight = dofirst.least_lateness_with_links(due([(3, 50), (4, 20), (2, 8)]), links, true)
+  tight = dofirst.least_lateness_with_links([due(3, 50), due(4, 20), due(2, 8)], links, true)
   expect tight.order == [1, 2, 0] and tight.finish_times == [9, 4, 6]
   expect tight.cost == 0 and tight.original_cost == 1 and tight.saving == 1
 }
 
 test "a list that breaks a link is made workable, and changed no further" {
-  (tasks, links) = (due([(3, 50), (4, 40), (2, 30), (1, 20)]), links_of([(2, 0)]))
+  (tasks, links) = ([due(3, 50), due(4, 40), due(2, 30), due(1, 20)], links_of([(2, 0)]))
   plan = dofirst.least_lateness_with_links(tasks, links, keep_order_if_no_saving: true)
   expect plan.order == [1, 2, 0, 3] and plan.finish_times == [9, 4, 6, 10] and plan.saving == 0
   expect dofirst.least_lateness_with_links(tasks, links).order == [3, 2, 1, 0]
@@ -206,14 +197,14 @@ test "with links, I get my order made workable if nothing is saved, and otherwis
 }
 
 test "a list that's beyond a limit is refused, though nothing could be saved" {
-  dated = due(List.filled(21, (1, 100)))
+  dated = List.filled(21, due(1, 100))
   expect dofirst.fewest_missed_deadlines_with_links(
     dated,
     links_of([(0, 1)]),
     true,
   ) fails :list_too_long(21)
 
-  (tasks, checks) = (weighted(List.filled(17, (1, 1))), List.filled(17, check(1, 1, 2)))
+  (tasks, checks) = (List.filled(17, weighted(1, 1)), List.filled(17, check(1, 1, 2)))
   funnel = links_of(List.filled_by(16, first => (first, 16)))
   whole = dofirst.LargeGroup { size: 17, lowest_index: 0 }
   expect dofirst.least_waiting_with_links(tasks, funnel, true) fails :group_too_large(group)

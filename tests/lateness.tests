@@ -1,20 +1,19 @@
 import dofirst { DueTask, least_lateness }
+import ./builders { due }
 import ./model { Deadline, Small }
 
-fn task(duration: dofirst.Time, deadline: Int) -> DueTask { DueTask { duration, deadline } }
-
 test "the earliest deadline goes first" {
-  plan = least_lateness([task(4, 12), task(6, 5), task(3, 10)])
+  plan = least_lateness([due(4, 12), due(6, 5), due(3, 10)])
   expect plan.order == [1, 2, 0] and plan.finish_times == [13, 6, 9] and plan.late == [1, 0]
   expect plan.cost == 1 and plan.original_cost == 5 and plan.saving == 4
 }
 
 test "equal deadlines keep their original order" {
-  expect least_lateness([task(3, 5), task(1, 5), task(2, 5)]).order == [0, 1, 2]
+  expect least_lateness([due(3, 5), due(1, 5), due(2, 5)]).order == [0, 1, 2]
 }
 
 test "finishing early or right at the deadline costs nothing" {
-  plan = least_lateness([task(5, each(5, 6, Int.max_value()))])
+  plan = least_lateness([due(5, each(5, 6, Int.max_value()))])
   expect plan.cost == 0 and plan.late == []
 }
 
@@ -25,8 +24,8 @@ test "an empty list costs nothing" {
 
 test "the largest lateness is exact, and a larger total is refused" {
   most = Int.max_value()
-  expect least_lateness([task(most, Int.min_value())]).cost == i128(most) * 2 + 1
-  expect least_lateness([task(most, 0), task(1, 0)]) fails :total_duration
+  expect least_lateness([due(most, Int.min_value())]).cost == i128(most) * 2 + 1
+  expect least_lateness([due(most, 0), due(1, 0)]) fails :total_duration
 }
 
 fn cost_of(tasks: [DueTask], order: [Int]) -> Int {
@@ -35,7 +34,7 @@ fn cost_of(tasks: [DueTask], order: [Int]) -> Int {
 }
 
 test "agrees with a search of every order" (pairs: List<(Small, Deadline)>) {
-  tasks = pairs.first_items(model.max_searched).map(pair => task(pair.0, pair.1))
+  tasks = pairs.first_items(model.max_searched).map(pair => due(pair.0, pair.1))
   orders = model.all_orders(tasks.size)
   plan = least_lateness(tasks)
   times = model.finish_times(tasks.map(each => Int(each.duration)), plan.order)

@@ -2,15 +2,15 @@
 
 import dofirst { Chance, Check, DueTask, Link, Time, WeightedTask }
 import random
-import ./linked_model { links_of }
+import ./builders { links_of }
 
 type Goal = waiting | lateness | missed | rejection
 
-fn weighted(durations: [Time]) -> List<WeightedTask> {
+fn weighted_tasks(durations: [Time]) -> List<WeightedTask> {
   durations.map(duration => WeightedTask { duration })
 }
 
-fn due(durations: [Time]) -> List<DueTask> {
+fn due_tasks(durations: [Time]) -> List<DueTask> {
   durations.map(duration => DueTask { duration, deadline: duration % 3 * durations.size / 2 })
 }
 
@@ -20,9 +20,9 @@ fn checks(durations: [Time]) -> List<Check> {
 
 fn order_for(goal: Goal, durations: [Time], links: [Link], keep: Bool = false) -> List<Int> {
   match goal {
-    :waiting => dofirst.least_waiting_with_links(weighted(durations), links, keep).order
-    :lateness => dofirst.least_lateness_with_links(due(durations), links, keep).order
-    :missed => dofirst.fewest_missed_deadlines_with_links(due(durations), links, keep).order
+    :waiting => dofirst.least_waiting_with_links(weighted_tasks(durations), links, keep).order
+    :lateness => dofirst.least_lateness_with_links(due_tasks(durations), links, keep).order
+    :missed => dofirst.fewest_missed_deadlines_with_links(due_tasks(durations), links, keep).order
     :rejection => dofirst.cheapest_rejection_with_links(checks(durations), links, keep).order
   }
 }
@@ -54,7 +54,7 @@ test "a circle or an unknown index is refused before a limit" {
 test "an empty list of links gives the plan without links, ties included" {
   var rng = random.new(1)
   durations = List<Time>.filled_by(each(0, 1, 7, 20, 21, 1100), _ => rng.below(5))
-  (tasks, dated, chain) = (weighted(durations), due(durations), checks(durations))
+  (tasks, dated, chain) = (weighted_tasks(durations), due_tasks(durations), checks(durations))
   expect dofirst.least_waiting_with_links(tasks, []) == dofirst.least_waiting(tasks)
   expect dofirst.least_lateness_with_links(dated, []) == dofirst.least_lateness(dated)
   expect dofirst.fewest_missed_deadlines_with_links(dated, [])

@@ -2,10 +2,7 @@
 
 import dofirst { LargeGroup, Link }
 import random
-
-pub fn links_of(pairs: [(Int, Int)]) -> List<Link> {
-  pairs.map(((first, second)) => Link { first, second })
-}
+import ./builders { links_of }
 
 // The tasks that aren't done and are waiting for nothing, as they were listed.
 fn ready_after(done: [Int], size: Int, links: [Link]) -> List<Int> {

@@ -1,12 +1,9 @@
 import big { Nat }
-import dofirst { Chance, Check, Fraction, LargeGroup, Link, cheapest_rejection_with_links }
+import dofirst { Check, Fraction, LargeGroup, Link, cheapest_rejection_with_links }
 import random
-import ./linked_model { links_of }
+import ./builders { check, links_of }
+import ./linked_model
 import ./model
-
-fn check(duration: dofirst.Time, times: Int, out_of: Int) -> Check {
-  Check { duration, rejects: Chance { times, out_of } }
-}
 
 test "a build that never rejects goes first, for the sake of the tests that wait for it" {
   checks = [check(4, 1, 10), check(10, 0, 1), check(6, 1, 4), check(2, 1, 2)]

@@ -1,41 +1,39 @@
 import dofirst { LargeGroup, Link, WeightedTask, least_waiting_with_links }
 import random
-import ./linked_model { links_of }
+import ./builders { links_of, weighted }
+import ./linked_model
 import ./model
 
-fn task(duration: dofirst.Time, importance: dofirst.Importance) -> WeightedTask {
-  WeightedTask { duration, importance }
-}
-
 test "a poor task goes first if an important one waits for it" {
-  tasks = [task(3, 2), task(4, 1), task(6, 1), task(1, 10)]
+  tasks = [weighted(3, 2), weighted(4, 1), weighted(6, 1), weighted(1, 10)]
   plan = least_waiting_with_links(tasks, links_of([(2, 3)]))
   expect plan.order == [2, 3, 0, 1] and plan.finish_times == [10, 14, 6, 7]
   expect plan.cost == 110 and plan.original_cost == 166 and plan.saving == 56
 }
 
 test "a task may wait for two others, and a link may be repeated" {
-  tasks = [task(1, 8), task(4, 0), task(2, 1), task(3, 1)]
+  tasks = [weighted(1, 8), weighted(4, 0), weighted(2, 1), weighted(3, 1)]
   plan = least_waiting_with_links(tasks, links_of([(1, 0), (2, 0), (1, 0)]))
   expect plan.order == [2, 1, 0, 3] and plan.finish_times == [7, 6, 2, 10]
   expect plan.cost == 68 and plan.original_cost == 72 and plan.saving == 4
 }
 
 test "a task may go first for the sake of just one of the two that wait for it" {
-  tasks = [task(2, 1), task(3, 1), task(9, 1), task(1, 20)]
+  tasks = [weighted(2, 1), weighted(3, 1), weighted(9, 1), weighted(1, 20)]
   plan = least_waiting_with_links(tasks, links_of([(0, 2), (1, 2), (1, 3)]))
   expect plan.order == [1, 3, 0, 2] and plan.finish_times == [6, 3, 15, 4]
   expect plan.cost == 104 and plan.original_cost == 321 and plan.saving == 217
 }
 
 test "the original cost is that of the list made workable" {
-  plan = least_waiting_with_links([task(1, 1), task(2, 1), task(9, 1)], links_of([(2, 0)]))
+  plan =
+    least_waiting_with_links([weighted(1, 1), weighted(2, 1), weighted(9, 1)], links_of([(2, 0)]))
   expect plan.order == [1, 2, 0] and plan.finish_times == [12, 2, 11]
   expect plan.cost == 25 and plan.original_cost == 25 and plan.saving == 0
 }
 
 test "a group of 17 is only planned if it's a tree" {
-  tasks = List.filled(17, task(1, 1))
+  tasks = List.filled(17, weighted(1, 1))
   funnel = List.filled_by(16, first => Link { first, second: 16 })
   star = List.filled_by(16, second => Link { first: 16, second })
   expect least_waiting_with_links(tasks, funnel) fails :group_too_large(LargeGroup {
@@ -49,20 +47,23 @@ test "a group of 17 is only planned if it's a tree" {
 
 test "the largest totals are exact, in a tree and in a tangled group" {
   most = Int.max_value()
-  tasks = [task(0, most), task(most - 1, 0), task(1, 0)]
+  tasks = [weighted(0, most), weighted(most - 1, 0), weighted(1, 0)]
   links = links_of([(1, 0), (2, each(0, 1))])
   expect least_waiting_with_links(tasks, links).cost == i128(most) * most
 }
 
 test "the durations are refused before the importances, and both before a circle" {
   (most, circle) = (Int.max_value(), links_of([(0, 1), (1, 0)]))
-  expect least_waiting_with_links(List.filled(2, task(most, most)), circle) fails :total_duration
-  expect least_waiting_with_links(List.filled(2, task(1, most)), circle) fails :total_importance
+  expect least_waiting_with_links(
+    List.filled(2, weighted(most, most)),
+    circle,
+  ) fails :total_duration
+  expect least_waiting_with_links(List.filled(2, weighted(1, most)), circle) fails :total_importance
 }
 
 test "runs whose ratios a float can't tell apart are still ordered" {
   n = 1 << 60
-  tasks = [task(n, 0), task(0, n - 1), task(n + 1, 0), task(0, n)]
+  tasks = [weighted(n, 0), weighted(0, n - 1), weighted(n + 1, 0), weighted(0, n)]
   plan = least_waiting_with_links(tasks, links_of([(0, 1), (2, 3)]))
   expect plan.order == [2, 3, 0, 1] and plan.saving == 1
 }
@@ -70,7 +71,7 @@ test "runs whose ratios a float can't tell apart are still ordered" {
 // Some lists are full of zeros and ties, and some have few.
 fn random_tasks(edit rng: random.Rng, size: Int) -> List<WeightedTask> {
   limit = [2, 4, 30][rng.below(3)]
-  List.filled_by(size, _ => task(rng.below(limit), rng.below(limit)))
+  List.filled_by(size, _ => weighted(rng.below(limit), rng.below(limit)))
 }
 
 fn cost_of(tasks: [WeightedTask], order: [Int]) -> Int {

@@ -1,29 +1,28 @@
 import dofirst { DueTask, fewest_missed_deadlines }
+import ./builders { due }
 import ./model { Deadline, Small }
 
-fn task(duration: dofirst.Time, deadline: Int) -> DueTask { DueTask { duration, deadline } }
-
 test "one long task is set aside to save two short ones" {
-  plan = fewest_missed_deadlines([task(6, 6), task(2, 7), task(3, 8)])
+  plan = fewest_missed_deadlines([due(6, 6), due(2, 7), due(3, 8)])
   expect plan.order == [1, 2, 0] and plan.finish_times == [11, 2, 5] and plan.late == [0]
   expect plan.cost == 1 and plan.original_cost == 2 and plan.saving == 1
 }
 
 test "the tasks that are set aside come last, by deadline" {
-  plan = fewest_missed_deadlines([task(9, 4), task(9, 2), task(1, 100)])
+  plan = fewest_missed_deadlines([due(9, 4), due(9, 2), due(1, 100)])
   expect plan.order == [2, 1, 0] and plan.late == [1, 0]
 }
 
 test "of equally long tasks, the last that was listed is set aside" {
-  expect fewest_missed_deadlines([task(4, each(4, 5)), task(4, each(4, 5))]).late == [1]
+  expect fewest_missed_deadlines([due(4, each(4, 5)), due(4, each(4, 5))]).late == [1]
 }
 
 test "a task that was listed last is kept if it's only reached once room has been made" {
-  expect fewest_missed_deadlines([task(4, 4), task(4, 4), task(4, 8)]).late == [1]
+  expect fewest_missed_deadlines([due(4, 4), due(4, 4), due(4, 8)]).late == [1]
 }
 
 test "an overdue task is late even if it takes no time" {
-  expect fewest_missed_deadlines([task(0, -1), task(0, 0), task(3, 3)]).late == [0]
+  expect fewest_missed_deadlines([due(0, -1), due(0, 0), due(3, 3)]).late == [0]
 }
 
 test "an empty list costs nothing" {
@@ -33,8 +32,8 @@ test "an empty list costs nothing" {
 
 test "the largest total is planned, and a larger one is refused" {
   most = Int.max_value()
-  expect fewest_missed_deadlines([task(1, Int.min_value()), task(most - 1, most)]).late == [0]
-  expect fewest_missed_deadlines([task(most, 0), task(1, 0)]) fails :total_duration
+  expect fewest_missed_deadlines([due(1, Int.min_value()), due(most - 1, most)]).late == [0]
+  expect fewest_missed_deadlines([due(most, 0), due(1, 0)]) fails :total_duration
 }
 
 fn late_in(tasks: [DueTask], order: [Int]) -> List<Int> {
@@ -55,12 +54,12 @@ fn expect_same_as_search(tasks: [DueTask]) {
 }
 
 test "agrees with a search of every order" (pairs: List<(Small, Deadline)>) {
-  expect_same_as_search(pairs.first_items(model.max_searched).map(pair => task(pair.0, pair.1)))
+  expect_same_as_search(pairs.first_items(model.max_searched).map(pair => due(pair.0, pair.1)))
 }
 
 // Generated deadlines are often loose, while these leave tasks competing for the time.
 test "agrees with a search for every three tasks with tight deadlines" {
-  kinds = List.filled_by(4 * 6, n => task(n % 4, n / 4 - 1))
+  kinds = List.filled_by(4 * 6, n => due(n % 4, n / 4 - 1))
   for a in kinds {
     for b in kinds {
       for c in kinds { expect_same_as_search([a, b, c]) }

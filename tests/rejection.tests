@@ -1,10 +1,7 @@
 import big { Nat }
 import dofirst { Chance, Check, Fraction, cheapest_rejection }
+import ./builders { check }
 import ./model { Small }
-
-fn check(duration: dofirst.Time, times: Int, out_of: Int) -> Check {
-  Check { duration, rejects: Chance { times, out_of } }
-}
 
 test "a slower check goes first if it rejects often enough" {
   plan = cheapest_rejection([check(2, 1, 10), check(5, 1, 3)])

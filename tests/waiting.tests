@@ -1,9 +1,6 @@
 import dofirst { WeightedTask, least_waiting }
+import ./builders { weighted }
 import ./model { Small }
-
-fn task(duration: dofirst.Time, importance: dofirst.Importance) -> WeightedTask {
-  WeightedTask { duration, importance }
-}
 
 test "with equal importance, the shortest task goes first" {
   plan = least_waiting([30, 5, 10].map(duration => WeightedTask { duration }))
@@ -12,15 +9,16 @@ test "with equal importance, the shortest task goes first" {
 }
 
 test "a long task goes first if it's important enough" {
-  expect least_waiting([task(1, 1), task(10, 11)]).order == [1, 0]
+  expect least_waiting([weighted(1, 1), weighted(10, 11)]).order == [1, 0]
 }
 
 test "equal ratios keep their original order" {
-  expect least_waiting([task(6, 2), task(3, 1), task(9, 3)]).order == [0, 1, 2]
+  expect least_waiting([weighted(6, 2), weighted(3, 1), weighted(9, 3)]).order == [0, 1, 2]
 }
 
 test "a task that takes no time goes first, and one with no importance goes last" {
-  expect least_waiting([task(1, 0), task(9, 1), task(0, 0), task(2, 1)]).order == [2, 3, 1, 0]
+  expect least_waiting([weighted(1, 0), weighted(9, 1), weighted(0, 0), weighted(2, 1)]).order
+    == [2, 3, 1, 0]
 }
 
 test "an empty list costs nothing" {
@@ -36,15 +34,15 @@ test "a duration or an importance from outside is refused only if it's negative"
 
 test "ratios that a float can't tell apart are still ordered" {
   n = 1 << 60
-  plan = least_waiting([task(n, n - 1), task(n + 1, n)])
+  plan = least_waiting([weighted(n, n - 1), weighted(n + 1, n)])
   expect plan.order == [1, 0] and plan.saving == 1
 }
 
 test "the largest totals are exact, and larger ones are refused" {
   most = Int.max_value()
-  expect least_waiting([task(most, most)]).cost == i128(most) * most
-  expect least_waiting([task(most, 1), task(1, 1)]) fails :total_duration
-  expect least_waiting([task(1, most), task(1, 1)]) fails :total_importance
+  expect least_waiting([weighted(most, most)]).cost == i128(most) * most
+  expect least_waiting([weighted(most, 1), weighted(1, 1)]) fails :total_duration
+  expect least_waiting([weighted(1, most), weighted(1, 1)]) fails :total_importance
 }
 
 fn cost_of(tasks: [WeightedTask], order: [Int]) -> Int {
@@ -53,7 +51,7 @@ fn cost_of(tasks: [WeightedTask], order: [Int]) -> Int {
 }
 
 test "agrees with a search of every order" (pairs: List<(Small, Small)>) {
-  tasks = pairs.first_items(model.max_searched).map(pair => task(pair.0, pair.1))
+  tasks = pairs.first_items(model.max_searched).map(pair => weighted(pair.0, pair.1))
   orders = model.all_orders(tasks.size)
   plan = least_waiting(tasks)
 
