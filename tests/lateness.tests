@@ -28,11 +28,6 @@ test "the largest lateness is exact, and a larger total is refused" {
   expect least_lateness([due(most, 0), due(1, 0)]) fails :total_duration
 }
 
-fn cost_of(tasks: [DueTask], order: [Int]) -> Int {
-  times = model.finish_times(tasks.map(each => Int(each.duration)), order)
-  order.map(index => times[index] - tasks[index].deadline).filter(over => over > 0).max() else 0
-}
-
 test "agrees with a search of every order" (pairs: List<(Small, Deadline)>) {
   tasks = pairs.first_items(model.max_searched).map(pair => due(pair.0, pair.1))
   orders = model.all_orders(tasks.size)
@@ -40,8 +35,8 @@ test "agrees with a search of every order" (pairs: List<(Small, Deadline)>) {
   times = model.finish_times(tasks.map(each => Int(each.duration)), plan.order)
 
   expect orders.has(plan.order) and plan.finish_times == times
-  expect plan.late == plan.order.filter(index => times[index] > tasks[index].deadline)
-  expect plan.cost == cost_of(tasks, plan.order)
-  expect orders.all(order => plan.cost <= cost_of(tasks, order))
-  expect plan.saving == cost_of(tasks, orders[0]) - plan.cost
+  expect plan.late == model.late_in(tasks, plan.order)
+  expect plan.cost == model.lateness_in(tasks, plan.order)
+  expect orders.all(order => plan.cost <= model.lateness_in(tasks, order))
+  expect plan.saving == model.lateness_in(tasks, orders[0]) - plan.cost
 }

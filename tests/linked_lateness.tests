@@ -20,25 +20,20 @@ test "the largest lateness is exact" {
   expect plan.cost == i128(most) * 2 + 1 and plan.late == [0]
 }
 
-fn cost_of(tasks: [DueTask], order: [Int]) -> Int {
-  times = model.finish_times(tasks.map(each => Int(each.duration)), order)
-  order.map(index => times[index] - tasks[index].deadline).filter(over => over > 0).max() else 0
-}
-
 test "agrees with a search of every order that keeps the links" (seed: u64) {
   var rng = random.new(seed)
-  for size in 2..=linked_model.max_searched {
+  for size in 2..=model.max_searched {
     tasks = List.filled_by(size, _ => due(rng.below(6), rng.below(3 * size) - 2))
     links = linked_model.random_links(edit rng, size)
-    orders = linked_model.all_orders(size, links)
+    orders = model.all_orders(size, links)
     plan = least_lateness_with_links(tasks, links)
     times = model.finish_times(tasks.map(each => Int(each.duration)), plan.order)
 
     expect orders.has(plan.order) and plan.finish_times == times
-    expect plan.late == plan.order.filter(index => times[index] > tasks[index].deadline)
-    expect plan.cost == cost_of(tasks, plan.order)
-    expect orders.all(order => plan.cost <= cost_of(tasks, order))
-    expect plan.original_cost == cost_of(tasks, linked_model.made_workable(size, links))
+    expect plan.late == model.late_in(tasks, plan.order)
+    expect plan.cost == model.lateness_in(tasks, plan.order)
+    expect orders.all(order => plan.cost <= model.lateness_in(tasks, order))
+    expect plan.original_cost == model.lateness_in(tasks, linked_model.made_workable(size, links))
     expect plan.saving == plan.original_cost - plan.cost
     expect least_lateness_with_links(tasks, linked_model.restated(edit rng, links)) == plan
   }

@@ -38,11 +38,6 @@ test "the largest total is planned" {
   expect fewest_missed_deadlines_with_links(tasks, links_of([(1, 0)])).late == [1]
 }
 
-fn late_in(tasks: [DueTask], order: [Int]) -> List<Int> {
-  times = model.finish_times(tasks.map(each => Int(each.duration)), order)
-  order.filter(index => times[index] > tasks[index].deadline)
-}
-
 // True if the task is on time, or one that's on time waits for it, directly or through others.
 fn is_needed(index: Int, late: [Int], links: [Link]) -> Bool {
   not late.has(index)
@@ -51,18 +46,18 @@ fn is_needed(index: Int, late: [Int], links: [Link]) -> Bool {
 
 test "agrees with a search of every order that keeps the links" (seed: u64) {
   var rng = random.new(seed)
-  for size in 2..=linked_model.max_searched {
+  for size in 2..=model.max_searched {
     tasks = List.filled_by(size, _ => due(rng.below(6), rng.below(3 * size) - 2))
     links = linked_model.random_links(edit rng, size)
-    orders = linked_model.all_orders(size, links)
+    orders = model.all_orders(size, links)
     plan = fewest_missed_deadlines_with_links(tasks, links)
 
     expect orders.has(plan.order)
     expect plan.finish_times
       == model.finish_times(tasks.map(each => Int(each.duration)), plan.order)
-    expect plan.late == late_in(tasks, plan.order) and plan.cost == plan.late.size
-    expect orders.all(order => plan.cost <= late_in(tasks, order).size)
-    expect plan.original_cost == late_in(tasks, linked_model.made_workable(size, links)).size
+    expect plan.late == model.late_in(tasks, plan.order) and plan.cost == plan.late.size
+    expect orders.all(order => plan.cost <= model.late_in(tasks, order).size)
+    expect plan.original_cost == model.late_in(tasks, linked_model.made_workable(size, links)).size
     expect plan.saving == plan.original_cost - plan.cost
     expect fewest_missed_deadlines_with_links(tasks, linked_model.restated(edit rng, links)) == plan
 

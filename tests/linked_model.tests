@@ -25,21 +25,6 @@ pub fn restated(edit rng: random.Rng, links: [Link]) -> List<Link> {
   again
 }
 
-// A search tries every order that keeps the links, so it's given at most this many tasks.
-pub const max_searched = 7
-
-// Returns every order that keeps the links.
-pub fn all_orders(size: Int, links: [Link]) -> List<List<Int>> {
-  var orders: List<List<Int>> = [[]]
-  for _ in 0..size {
-    orders = orders.flat_map(done => ready_after(done, size, links).map(next => done + [next]))
-  }
-
-  orders
-}
-
-expect all_orders(3, links_of([(2, 0)])) == [[1, 2, 0], [2, 0, 1], [2, 1, 0]]
-
 // Renumbers the tasks at random, so that links point both ways in the list.
 pub fn scrambled(edit rng: random.Rng, size: Int, pairs: [(Int, Int)]) -> List<Link> {
   var indexes = List.filled_by(size, index => index)

@@ -94,10 +94,10 @@ fn is_average(fraction: Fraction, total: i128, checks: [Check]) -> Bool {
 
 test "agrees with a search of every order that keeps the links" (seed: u64) {
   var rng = random.new(seed)
-  for size in 2..=linked_model.max_searched {
+  for size in 2..=model.max_searched {
     checks = random_checks(edit rng, size)
     links = linked_model.random_links(edit rng, size)
-    orders = linked_model.all_orders(size, links)
+    orders = model.all_orders(size, links)
     plan = cheapest_rejection_with_links(checks, links)
     best = time_over_all_rolls(checks, plan.order)
     original = time_over_all_rolls(checks, linked_model.made_workable(size, links))

@@ -74,25 +74,20 @@ fn random_tasks(edit rng: random.Rng, size: Int) -> List<WeightedTask> {
   List.filled_by(size, _ => weighted(rng.below(limit), rng.below(limit)))
 }
 
-fn cost_of(tasks: [WeightedTask], order: [Int]) -> Int {
-  times = model.finish_times(tasks.map(each => Int(each.duration)), order)
-  order.sum(index => tasks[index].importance * times[index])
-}
-
 test "agrees with a search of every order that keeps the links" (seed: u64) {
   var rng = random.new(seed)
-  for size in 2..=linked_model.max_searched {
+  for size in 2..=model.max_searched {
     tasks = random_tasks(edit rng, size)
     links = linked_model.random_links(edit rng, size)
-    orders = linked_model.all_orders(size, links)
+    orders = model.all_orders(size, links)
     plan = least_waiting_with_links(tasks, links)
 
     expect orders.has(plan.order) and plan.late == []
     expect plan.finish_times
       == model.finish_times(tasks.map(each => Int(each.duration)), plan.order)
-    expect plan.cost == cost_of(tasks, plan.order)
-    expect orders.all(order => plan.cost <= cost_of(tasks, order))
-    expect plan.original_cost == cost_of(tasks, linked_model.made_workable(size, links))
+    expect plan.cost == model.waiting_in(tasks, plan.order)
+    expect orders.all(order => plan.cost <= model.waiting_in(tasks, order))
+    expect plan.original_cost == model.waiting_in(tasks, linked_model.made_workable(size, links))
     expect plan.saving == plan.original_cost - plan.cost
   }
 }
@@ -105,7 +100,7 @@ fn expect_least_cost(edit rng: random.Rng, size: Int, links: [Link]) {
   })
 
   expect linked_model.is_workable(plan.order, size, links)
-  expect plan.cost == least and plan.cost == cost_of(tasks, plan.order)
+  expect plan.cost == least and plan.cost == model.waiting_in(tasks, plan.order)
   expect least_waiting_with_links(tasks, linked_model.restated(edit rng, links)) == plan
 }
 

@@ -36,21 +36,16 @@ test "the largest total is planned, and a larger one is refused" {
   expect fewest_missed_deadlines([due(most, 0), due(1, 0)]) fails :total_duration
 }
 
-fn late_in(tasks: [DueTask], order: [Int]) -> List<Int> {
-  times = model.finish_times(tasks.map(each => Int(each.duration)), order)
-  order.filter(index => times[index] > tasks[index].deadline)
-}
-
 fn expect_same_as_search(tasks: [DueTask]) {
   orders = model.all_orders(tasks.size)
   plan = fewest_missed_deadlines(tasks)
 
   expect orders.has(plan.order)
   expect plan.finish_times == model.finish_times(tasks.map(each => Int(each.duration)), plan.order)
-  expect plan.late == late_in(tasks, plan.order) and plan.cost == plan.late.size
+  expect plan.late == model.late_in(tasks, plan.order) and plan.cost == plan.late.size
   expect plan.late == plan.order.last_items(plan.late.size)
-  expect orders.all(order => plan.cost <= late_in(tasks, order).size)
-  expect plan.saving == late_in(tasks, orders[0]).size - plan.cost
+  expect orders.all(order => plan.cost <= model.late_in(tasks, order).size)
+  expect plan.saving == model.late_in(tasks, orders[0]).size - plan.cost
 }
 
 test "agrees with a search of every order" (pairs: List<(Small, Deadline)>) {

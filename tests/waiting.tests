@@ -45,11 +45,6 @@ test "the largest totals are exact, and larger ones are refused" {
   expect least_waiting([weighted(1, most), weighted(1, 1)]) fails :total_importance
 }
 
-fn cost_of(tasks: [WeightedTask], order: [Int]) -> Int {
-  times = model.finish_times(tasks.map(each => Int(each.duration)), order)
-  order.sum(index => tasks[index].importance * times[index])
-}
-
 test "agrees with a search of every order" (pairs: List<(Small, Small)>) {
   tasks = pairs.first_items(model.max_searched).map(pair => weighted(pair.0, pair.1))
   orders = model.all_orders(tasks.size)
@@ -57,7 +52,7 @@ test "agrees with a search of every order" (pairs: List<(Small, Small)>) {
 
   expect orders.has(plan.order) and plan.late == []
   expect plan.finish_times == model.finish_times(tasks.map(each => Int(each.duration)), plan.order)
-  expect plan.cost == cost_of(tasks, plan.order)
-  expect orders.all(order => plan.cost <= cost_of(tasks, order))
-  expect plan.saving == cost_of(tasks, orders[0]) - plan.cost
+  expect plan.cost == model.waiting_in(tasks, plan.order)
+  expect orders.all(order => plan.cost <= model.waiting_in(tasks, order))
+  expect plan.saving == model.waiting_in(tasks, orders[0]) - plan.cost
 }
