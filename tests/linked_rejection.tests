@@ -111,7 +111,8 @@ test "agrees with a search of every order that keeps the links" (seed: u64) {
   }
 }
 
-fn expect_least_cost(edit rng: random.Rng, size: Int, links: [Link]) {
+// Draws checks for these links. linked_shapes.tests calls it for each shape.
+pub fn expect_least_cost(edit rng: random.Rng, size: Int, links: [Link]) {
   checks = random_checks(edit rng, size)
   plan = cheapest_rejection_with_links(checks, links)
   least = linked_model.least_cost(size, links, (done, next) => {
@@ -121,28 +122,6 @@ fn expect_least_cost(edit rng: random.Rng, size: Int, links: [Link]) {
   expect linked_model.is_workable(plan.order, size, links)
   expect time_over_all_rolls(checks, plan.order) == least and is_average(plan.cost, least, checks)
   expect cheapest_rejection_with_links(checks, linked_model.restated(edit rng, links)) == plan
-}
-
-test "agrees with a search of every set, on longer lists that have several groups" (seed: u64) {
-  var rng = random.new(seed)
-  for size in 8..=13 {
-    links = linked_model.random_groups(edit rng, size)
-    expect_least_cost(edit rng, size, links)
-  }
-}
-
-test "agrees with a search of every set, for a tangled group of 16 and a tree of 22" {
-  var rng = random.new(u64(each(0..12)))
-  (size, links_each) = each((18, 2), (24, 1))
-  links = linked_model.narrow_group(edit rng, size, links_each)
-  expect_least_cost(edit rng, size, links)
-}
-
-test "agrees with a search of every set, for a tree of 22 with implied links" {
-  var rng = random.new(u64(each(0..6)))
-  tree = linked_model.narrow_group(edit rng, 24, 1)
-  implied = linked_model.implied_by(24, tree).filter(_ => rng.below(4) == 0)
-  expect_least_cost(edit rng, 24, tree + implied)
 }
 
 // The durations are a few small multiples of a huge number, and then differ in their last digits.
@@ -157,13 +136,5 @@ test "agrees with a search of every set, when ratios are nearly tied" (seed: u64
     })
 
     expect time_over_all_rolls(checks, cheapest_rejection_with_links(checks, links).order) == least
-  }
-}
-
-test "agrees with a search of every set, for jobs that go in stages" (seed: u64) {
-  var rng = random.new(seed)
-  for size in 4..=10 {
-    links = linked_model.random_stages(edit rng, size)
-    expect_least_cost(edit rng, size, links)
   }
 }
