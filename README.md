@@ -238,7 +238,7 @@ The claims are at the top of the four functions in links/, and in proved.stet. W
 - That repeating or reordering links changes no plan and no circle.
 - That of several groups over the limit, the lowest is named.
 - How a `LinkProblem` prints.
-- That 100,000 tasks, or 10,000 checks in thousandths, take seconds at most, as trees or as jobs of four steps, by test/linked.stet. That links add little time to chains of up to 100,000 checks, or to thousands of jobs of 16, by test/link_time.stet. The two slow kinds of list above were only timed by hand.
+- That 100,000 tasks, or 10,000 checks in thousandths, take seconds at most, as trees or as jobs of four steps, by test/link_time_limit.stet. That links add little time to chains of up to 100,000 checks, or to thousands of jobs of 16, by test/link_slowdown.stet. The two slow kinds of list above were only timed by hand.
 
 ## What's proved about keeping your order
 Besides the above, for each of the four goals, with or without links, when you ask:

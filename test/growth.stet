@@ -1,11 +1,10 @@
 // Checks that a long list doesn't take much more time for each task than a short one does.
 //
-// A list is planned whole, and in pieces. Comparing the two leaves the machine's speed out of it,
-// and CPU time leaves out whatever else is running.
+// A list is planned whole, and in pieces. Comparing the two leaves the machine's speed out of it.
 
 import dofirst { Chance, Check, DueTask, WeightedTask }
 import random
-import unix { Process }
+import ./support/harness { time_of, verify }
 
 // Quadratic work would make the whole 100 times as slow as all of its pieces together. Sorting, and
 // multiplying big numbers, make it up to about 8 times as slow.
@@ -18,22 +17,14 @@ const check_count = 50_000
 // A sort or a heap may only be slow on a list that has some pattern.
 type Pattern = shuffled | rising | falling | rising_then_falling | all_equal
 
-data TooSlow { what: Text }
-
-fn cpu_nanoseconds(work: fn() fails dofirst.TooLarge) -> Int {
-  start = Process.read_clock(:thread)
-  work()
-  Process.read_clock(:thread) - start
-}
-
 fn verify_growth<T: Plain>(what: Str, items: [T], plan: fn([T]) fails dofirst.TooLarge) {
-  pieces = cpu_nanoseconds(() => {
+  pieces = time_of(() => {
     for piece in items.chunks(items.size / piece_count) { plan(piece) }
   })
 
-  whole = cpu_nanoseconds(() => plan(items))
-  Console.print("{what}: {whole / 1_000_000} ms whole, and {pieces / 1_000_000} ms in pieces")
-  if whole > pieces * max_slowdown { fail TooSlow { what } }
+  whole = time_of(() => plan(items))
+  Console.print("{what}: {whole.ms()} ms whole, and {pieces.ms()} ms in pieces")
+  verify(whole <= pieces * max_slowdown, "the time for {what}")
 }
 
 fn numbers_in(pattern: Pattern, count: Size, edit rng: random.Rng) -> List<Int> {

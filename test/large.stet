@@ -2,34 +2,22 @@
 
 import dofirst { Chance, Check, DueTask, Plan, Time, WeightedTask }
 import random
+import ./support/harness { listed_order, timed, verify }
 
 const task_count = 1_000_000
 
 // An exact expected time has a few digits for each check, so a chain of these is shorter.
 const check_count = 100_000
 
-data Mismatch { what: Text }
-
-fn verify(holds: Bool, what: Str) {
-  if not holds { fail Mismatch { what } }
-}
-
-fn timed_plan<Cost: Owned>(
+fn replayed_plan<Cost: Owned>(
   goal: Str,
   durations: [Time],
   make_plan: fn() -> Plan<Cost> fails dofirst.TooLarge,
 ) -> Plan<Cost> {
-  start = Clock.monotonic()
-  plan = make_plan()
-  Console.print("{goal}: {durations.size.with_commas()} in {Clock.monotonic() - start}")
-
-  verify(plan.order.sorted() == List.filled_by(durations.size, index => index), "the order")
-  var now = 0
-  for index in plan.order {
-    now += durations[index]
-    verify(plan.finish_times[index] == now, "a finishing time")
-  }
-
+  (plan, time) = timed(make_plan)
+  Console.print("{goal}: {durations.size.with_commas()} in {time.ms()} ms")
+  harness.verify_every_task_once(goal, plan.order, durations.size)
+  harness.verify_finish_times(goal, plan, durations)
   plan
 }
 
@@ -40,8 +28,8 @@ fn verify_ties(durations: [Time]) {
     deadline: 1 - index % 2,
   })
 
-  plan = timed_plan("equal deadlines", durations, () => dofirst.least_lateness(tasks))
-  indexes = List.filled_by(durations.size, index => index)
+  plan = replayed_plan("equal deadlines", durations, () => dofirst.least_lateness(tasks))
+  indexes = listed_order(durations.size)
   expected = indexes.filter(index => index % 2 == 1) + indexes.filter(index => index % 2 == 0)
   verify(plan.order == expected, "the order of ties")
 }
@@ -51,18 +39,18 @@ fn main() {
   durations = List<Time>.filled_by(task_count, _ => rng.below(1_000_000_000_000))
 
   weighted = durations.map(duration => WeightedTask { duration, importance: rng.below(1_000_000) })
-  waiting = timed_plan("least waiting", durations, () => dofirst.least_waiting(weighted))
+  waiting = replayed_plan("least waiting", durations, () => dofirst.least_waiting(weighted))
   total = waiting.order.sum(index => i128(weighted[index].importance) * waiting.finish_times[index])
   verify(waiting.cost == total and waiting.saving > 0, "the waiting")
 
   horizon = durations.sum() / 2
   due = durations.map(duration => DueTask { duration, deadline: rng.below(horizon) })
-  lateness = timed_plan("least lateness", durations, () => dofirst.least_lateness(due))
+  lateness = replayed_plan("least lateness", durations, () => dofirst.least_lateness(due))
   overruns = lateness.late.map(index => i128(lateness.finish_times[index] - due[index].deadline))
   verify(overruns.max() == lateness.cost and lateness.saving > 0, "the lateness")
   verify_ties(durations)
 
-  missed = timed_plan("fewest missed", durations, () => dofirst.fewest_missed_deadlines(due))
+  missed = replayed_plan("fewest missed", durations, () => dofirst.fewest_missed_deadlines(due))
   late = missed.order.filter(index => missed.finish_times[index] > due[index].deadline)
   verify(missed.late == late and missed.cost == late.size and missed.saving > 0, "the late tasks")
 
@@ -72,7 +60,7 @@ fn main() {
     rejects: Chance { times: rng.below(1000), out_of: 1000 },
   })
 
-  rejection = timed_plan("cheapest rejection", chain, () => dofirst.cheapest_rejection(checks))
+  rejection = replayed_plan("cheapest rejection", chain, () => dofirst.cheapest_rejection(checks))
   var expected = 0.0
   for index in reverse rejection.order {
     check = checks[index]

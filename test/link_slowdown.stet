@@ -1,37 +1,27 @@
-// Checks that links add little to the time that a long list takes, in shapes that could make them
-// add minutes. CPU time leaves out whatever else is running.
+// Checks that a long list takes little longer with its links than without them. The lists are those
+// that could make links add minutes: chains of checks, and jobs of 16 steps.
 
 import dofirst { Chance, Check, Fraction, Link, LinkProblem, Plan, TooLarge, WeightedTask }
 import random
-import unix { Process }
+import ./support/harness { listed_order, timed, verify }
 
 // With its links, a list may take this many times as long as it does without them, and a bit more.
 const max_slowdown = 4
-const slack_milliseconds = 2000
+const slack = 2s
 
 const one_in_1000 = Chance { times: 1, out_of: 1000 }
 const fine_chance = Chance { times: 9_007_199_254_741, out_of: 1 << 53 }
 
-data Mismatch { what: Text }
-
-fn verify(holds: Bool, what: Str) {
-  if not holds { fail Mismatch { what } }
-}
-
-fn cpu_milliseconds() -> Int { Process.read_clock(:thread) / 1_000_000 }
-
+// Fails if the links add too much time, and otherwise returns the plan that has them.
 fn timed_plan<Cost: Owned>(
   what: Str,
   links: [Link],
   make_plan: fn([Link]) -> Plan<Cost> fails TooLarge | LinkProblem,
 ) -> Plan<Cost> {
-  start = cpu_milliseconds()
-  _ = make_plan([])
-  middle = cpu_milliseconds()
-  plan = make_plan(links)
-  (unlinked, linked) = (middle - start, cpu_milliseconds() - middle)
-  Console.print("{what}: {linked} ms, and {unlinked} ms without links")
-  verify(linked <= unlinked * max_slowdown + slack_milliseconds, "the time for {what}")
+  (_, unlinked) = timed(() => make_plan([]))
+  (plan, linked) = timed(() => make_plan(links))
+  Console.print("{what}: {linked.ms()} ms, and {unlinked.ms()} ms without links")
+  verify(linked <= unlinked * max_slowdown + slack, "the time for {what}")
   plan
 }
 
@@ -45,7 +35,7 @@ fn chain_links(count: Size) -> List<Link> {
 
 // A chain has only one order, and a quick check beside it goes first.
 fn verify_chain(what: Str, checks: [Check]) {
-  (links, listed) = (chain_links(checks.size), List.filled_by(checks.size, index => index))
+  (links, listed) = (chain_links(checks.size), listed_order(checks.size))
   alone = timed_checks(what, checks, links)
   verify(alone.order == listed and alone.saving.numerator.is_zero(), "the plan for {what}")
 
@@ -132,7 +122,7 @@ fn job_links(
   has_last_step: Bool,
   edit rng: random.Rng,
 ) -> List<Link> {
-  var indexes = List.filled_by(count, index => index), links = List<Link>()
+  var indexes = listed_order(count), links = List<Link>()
   rng.shuffle(edit indexes)
   for job in indexes.chunks(16) {
     if has_last_step {

@@ -1,23 +1,21 @@
-// Plans long lists with links in several shapes, checks that each plan keeps them, and limits how
-// long it takes. CPU time leaves out whatever else is running.
+// Checks that a long list in each common shape is planned within one fixed time limit, and that the
+// plan keeps its links.
 
 import dofirst { Chance, Check, DueTask, Link, LinkProblem, Plan, Time, TooLarge, WeightedTask }
 import random
-import unix { Process }
+import ./support/harness { timed, verify }
 
 const task_count = 100_000
 const check_count = 10_000
 
 // "Seconds at most", with room for a slow machine.
-const max_milliseconds = 15_000
+const time_limit = 15s
 
 type Shape = chain | implied_chain | three_chains | star | jobs | diamonds | comb | binary_tree
 
 // How the durations go along the links. Where they fall, each task takes in all of those below it.
 // Falling twice makes two long runs, whose exact ratios are slow to compare.
 type Pattern = shuffled | rising | falling | falling_twice | all_equal
-
-data Mismatch { what: Text }
 
 fn awaited_in(shape: Shape, index: Int) -> List<Int> {
   match shape {
@@ -59,35 +57,35 @@ fn durations_in(pattern: Pattern, count: Size, edit rng: random.Rng) -> List<Tim
   durations
 }
 
-fn verify<Cost: Owned>(
+fn verify_plan<Cost: Owned>(
   what: Str,
   count: Size,
   links: [Link],
   make_plan: fn() -> Plan<Cost> fails TooLarge | LinkProblem,
 ) {
-  start = Process.read_clock(:thread)
-  plan = make_plan()
-  milliseconds = (Process.read_clock(:thread) - start) / 1_000_000
-  Console.print("{what}: {milliseconds} ms")
-  if milliseconds > max_milliseconds { fail Mismatch { what: "the time for {what}" } }
+  (plan, time) = timed(make_plan)
+  Console.print("{what}: {time.ms()} ms")
+  verify(time <= time_limit, "the time for {what}")
+  harness.verify_every_task_once(what, plan.order, count)
 
-  var turns = List.filled(count, -1)
+  var turns = List.filled(count, 0)
   for turn, index in plan.order { turns[index] = turn }
-  if plan.order.size != count
-      or turns.has(-1)
-      or links.any(link => turns[link.first] >= turns[link.second]) {
-    fail Mismatch { what: "the order for {what}" }
-  }
+  verify(links.all(link => turns[link.first] < turns[link.second]), "the links for {what}")
 }
 
 fn verify_waiting(what: Str, durations: [Time], links: [Link]) {
   tasks = durations.map(duration => WeightedTask { duration })
-  verify("waiting, {what}", tasks.size, links, () => dofirst.least_waiting_with_links(tasks, links))
+  verify_plan(
+    "waiting, {what}",
+    tasks.size,
+    links,
+    () => dofirst.least_waiting_with_links(tasks, links),
+  )
 }
 
 fn verify_lateness(what: Str, durations: [Time], links: [Link]) {
   tasks = durations.map(duration => DueTask { duration, deadline: duration })
-  verify(
+  verify_plan(
     "lateness, {what}",
     tasks.size,
     links,
@@ -101,7 +99,7 @@ fn verify_rejection(what: Str, durations: [Time], links: [Link], thousandths: fn
     rejects: Chance { times: thousandths(), out_of: 1000 },
   })
 
-  verify(
+  verify_plan(
     "rejection, {what}",
     checks.size,
     links,
@@ -110,7 +108,7 @@ fn verify_rejection(what: Str, durations: [Time], links: [Link], thousandths: fn
 }
 
 // A search is slowest where the links rule out the fewest orders.
-fn verify_limits(edit rng: random.Rng) {
+fn verify_largest_searches(edit rng: random.Rng) {
   durations = durations_in(:shuffled, 16, edit rng)
   funnel = List.filled_by(15, first => Link { first, second: 15 })
   verify_waiting("at the limit", durations, funnel)
@@ -118,7 +116,7 @@ fn verify_limits(edit rng: random.Rng) {
 
   tasks = List.filled_by(20, _ => DueTask { duration: rng.below(100), deadline: rng.below(600) })
   links = funnel[..1]
-  verify(
+  verify_plan(
     "missed, at the limit",
     tasks.size,
     links,
@@ -128,7 +126,7 @@ fn verify_limits(edit rng: random.Rng) {
 
 fn main() {
   var rng = random.new(1)
-  verify_limits(edit rng)
+  verify_largest_searches(edit rng)
   for shape in Shape.all {
     (task_links, check_links) = (links_in(shape, task_count), links_in(shape, check_count))
     for pattern in Pattern.all {
