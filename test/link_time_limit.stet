@@ -8,7 +8,7 @@ import ./support/harness { timed, verify }
 const task_count = 100_000
 const check_count = 10_000
 
-// "Seconds at most", with room for a slow machine.
+// Each list should take seconds at most, and this leaves room for a slow machine.
 const time_limit = 15s
 
 type Shape = chain | implied_chain | three_chains | star | jobs | diamonds | comb | binary_tree
