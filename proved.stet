@@ -252,10 +252,12 @@ pub proof fn no_early_start(
     kept_links_delay_starts(plan.order, plan.finish_times, due.map(task => task.duration), links)
   }
 
+  // The same goes for fewest missed deadlines.
   if dofirst.fewest_missed_deadlines_with_links(due, links, keep) returns plan {
     kept_links_delay_starts(plan.order, plan.finish_times, due.map(task => task.duration), links)
   }
 
+  // It goes for checks too, whose times are those of a run that passes them all.
   if dofirst.cheapest_rejection_with_links(checks, links, keep) returns plan {
     kept_links_delay_starts(
       plan.order,
@@ -283,7 +285,7 @@ proof fn kept_links_delay_starts(
     prove all[link.first] == link.first and all[link.second] == link.second
     if order.find_where(index => index == link.first) is some(first)
         and order.find_where(index => index == link.second) is some(second) {
-      prove first < second
+      prove first < second  // The order keeps this link.
     }
   }
 }

@@ -79,7 +79,6 @@ fn waiting_plan(
   proved require tasks.sum(task => task.duration) <= Int.max_value()
   proved require tasks.sum(task => task.importance) <= Int.max_value()
 
-  proof orders_keep_items(tasks)
   (cost, original_cost) = (replay_waiting(tasks, best), replay_waiting(tasks, original))
   if cost > original_cost { best_order_was_beaten() }
   order = if keep_order_if_no_saving and cost == original_cost { original } else { best }

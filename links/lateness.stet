@@ -60,7 +60,6 @@ pub fn least_lateness_with_links(
     result == least_lateness(tasks, keep_order_if_no_saving)
   }
 
-  proof orders_keep_items(tasks)
   proof unlinked_list_is_workable(tasks)
   if links.is_empty() { return least_lateness(tasks, keep_order_if_no_saving) }
   if not total_fits(tasks, task => task.duration) { fail :total_duration }

@@ -51,7 +51,7 @@ proof fn gcd_leaves_coprime(a: Int, b: Int) {
   // If a divisor were left in both, then it times the gcd would be a greater common divisor.
   prove every divisor in 2..=b / gcd { (a / gcd) % divisor != 0 or (b / gcd) % divisor != 0 } by {
     divisors_multiply(a, gcd, divisor)
-    divisors_multiply(b, gcd, divisor)
+    divisors_multiply(b, gcd, divisor)  // The same goes for `b`.
   }
 }
 
@@ -83,7 +83,8 @@ proof fn dividing_again_stays_reduced(front: Fraction, back: Fraction, divisor: 
   times = a * u + divisor * v
   prove a == c * times
 
-  // This is a * x + b * y, with its second term multiplied by c * u + d * v. Both sums are 1.
   (x, y) = bezout(a, b)
+
+  // This is a * x + b * y, with its second term multiplied by c * u + d * v. Both sums are 1.
   making_one_is_coprime(c, times * x + b * y * u, b * d, y * v)
 }

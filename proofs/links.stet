@@ -86,7 +86,6 @@ proof fn after_taking_lowest(
   claim every index in order { not is_linked(next.index, index, links) }
 
   no_waits_is_ready(done, ranks.size, links)
-  prove before.has((after + [next])[after.size])
   prove is_lowest_ready(next.index, done, ranks, links)
   ready_tasks_keep_links(order, ranks.size, links)
 }

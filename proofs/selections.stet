@@ -105,7 +105,7 @@ proof fn setting_aside_outdoes(
 
   // A rival with as many tasks would take as long, so its last would be late.
   longest = kept[at].duration
-  outdoes_rival(kept, seen, rival, longest)
+  outdoes_rival(kept, seen, rival, longest)  // At this price, no kept task makes a loss.
   profit_at_high_price(kept, longest)
   if rival.last() is some(last) {
     prove total_duration(rival) < total_duration(kept)  // Its last task is on time.
